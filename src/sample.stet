@@ -1,0 +1,18 @@
+// One sample from the gravimeter. The ranges are far wider than anything that a ship meets. They
+// keep out garbage, and bound the arithmetic that follows.
+
+pub type Reading = F64 where -1e7 <= it <= 1e7           // In mGal, so about 10 g.
+pub type Heading = F64 where 0.0 <= it <= 360.0          // In degrees clockwise from true north.
+pub type Speed = F64 where 0.0 <= it <= 1000.0           // In knots over ground.
+pub type Latitude = F64 where -90.0 <= it <= 90.0        // In degrees north.
+pub type Acceleration = F64 where -100.0 <= it <= 100.0  // In m/s², so about 10 g.
+
+pub data Sample {
+  time_ms: Int,
+  reading: Reading,
+  heading: Heading,
+  speed: Speed,
+  latitude: Latitude,
+  horizontal: Acceleration,
+  vertical: Acceleration,
+}
