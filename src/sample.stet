@@ -16,3 +16,8 @@ pub data Sample {
   horizontal: Acceleration,
   vertical: Acceleration,
 }
+
+// Corrected gravity in nGal, a millionth of a mGal. It's a whole number so that sums are exact. The
+// limit has room for the largest reading and both of the largest corrections.
+pub type Gravity = Int where -max_gravity <= it <= max_gravity
+pub const max_gravity = 30_000_000_000_000
