@@ -1,0 +1,51 @@
+// Reads a sample from a line of seven numbers with commas between them.
+import ./sample { Acceleration, Heading, Latitude, Reading, Sample, Speed }
+
+pub table BadLine | message: Str {
+  too_few_fields  | "it has fewer than 7 fields"
+  too_many_fields | "it has more than 7 fields"
+  time            | "the timestamp isn't a whole number of milliseconds"
+  reading         | "the reading isn't a number from -10000000 to 10000000"
+  heading         | "the heading isn't a number from 0 to 360"
+  speed           | "the speed isn't a number from 0 to 1000"
+  latitude        | "the latitude isn't a number from -90 to 90"
+  horizontal      | "the horizontal acceleration isn't a number from -100 to 100"
+  vertical        | "the vertical acceleration isn't a number from -100 to 100"
+}
+
+// Blank lines and comments aren't samples, so they're neither accepted nor rejected.
+pub fn is_blank_or_comment(line: [u8]) -> Bool {
+  text = line.trim_start()
+  text.is_empty() or text[0] == '#'
+}
+
+pub fn parse_sample(line: [u8]) -> Sample {
+  claim never allocates
+  claim never frees
+
+  var fields = Fields { rest: line }
+  sample = Sample {
+    time_ms: fields.next().to_int() else fail BadLine.time,
+    reading: Reading.of(fields.number(:reading)) else fail BadLine.reading,
+    heading: Heading.of(fields.number(:heading)) else fail BadLine.heading,
+    speed: Speed.of(fields.number(:speed)) else fail BadLine.speed,
+    latitude: Latitude.of(fields.number(:latitude)) else fail BadLine.latitude,
+    horizontal: Acceleration.of(fields.number(:horizontal)) else fail BadLine.horizontal,
+    vertical: Acceleration.of(fields.number(:vertical)) else fail BadLine.vertical,
+  }
+
+  if fields.rest is not none { fail BadLine.too_many_fields }
+  sample
+}
+
+// What's left of a line, which is none once its last field has been read.
+type Fields { rest: [u8]? }
+
+fn Fields.next(edit self) -> [u8] {
+  text = @rest else fail BadLine.too_few_fields
+  (field, rest) = text.cut(',')
+  @rest = rest
+  field.trim()
+}
+
+fn Fields.number(edit self, problem: BadLine) -> F64 { @next().to_float() else fail problem }
