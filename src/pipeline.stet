@@ -1,0 +1,129 @@
+// The whole path from a line of input to its record, or to the report of why it was rejected. It
+// uses no port, and only `new` allocates.
+import ./corrections { CouplingGain, corrected_reading }
+import ./lines { Line, Lines }
+import ./lowpass { Length, LowPass }
+import ./output { Output }
+import ./parse { is_blank_or_comment, parse_sample }
+import ./sample { Gravity, Sample, max_gravity }
+import ./timeline { Timeline }
+
+const output_bytes = 1 << 16
+const max_entry_bytes = 160  // No record or report is longer.
+
+pub data Settings { length: Length, max_gap_ms: Size, gain: CouplingGain }
+pub data Counts { records: Int = 0, gaps: Int = 0, invalid: Int = 0, rejected: Int = 0 }
+
+type Record { time_ms: Int, corrected: Gravity, filtered: Gravity, is_valid: Bool }
+type Rejection = unreadable(Str) | not_later(time_ms: Int, previous_ms: Int)
+
+pub type Pipeline {
+  gain: CouplingGain,
+  timeline: Timeline,
+  filter: LowPass,
+  line_number: Int = 0,
+  pub readonly counts: Counts = Counts {},
+  pub records: Output,
+  pub reports: Output,
+}
+
+pub fn Pipeline.new(settings: Settings) -> Pipeline {
+  Pipeline {
+    gain: settings.gain,
+    timeline: Timeline(settings.length, settings.max_gap_ms),
+    filter: LowPass(settings.length),
+    records: Output(output_bytes),
+    reports: Output(output_bytes),
+  }
+}
+
+// Handles the whole lines that have arrived. Returns false if it stopped early for lack of room,
+// and then the caller has to empty `records` and `reports`, and call it again.
+pub fn Pipeline.drain(edit self, edit lines: Lines) -> Bool {
+  claim never allocates
+  claim never frees
+
+  while min(@records.room(), @reports.room()) >= max_entry_bytes {
+    if not lines.next(line => @handle_line(line)) { return true }
+  }
+
+  false
+}
+
+fn Pipeline.handle_line(edit self, line: Line) {
+  @line_number += 1
+  :text(text) = line else return @reject(:unreadable("it's too long"))
+  if is_blank_or_comment(text) { return }
+  sample = parse_sample(text) catch problem { return @reject(:unreadable(problem.message)) }
+  @handle_sample(sample)
+}
+
+fn Pipeline.handle_sample(edit self, sample: Sample) {
+  spec is_accepted = (old @timeline).times.last() is not some(last) or sample.time_ms > last
+
+  // A sample gets either one record or one report.
+  claim write_record.calls.size == if is_accepted { 1 } else { 0 }
+  claim write_report.calls.size == if is_accepted { 0 } else { 1 }
+
+  // The record has the sample's time, and the timeline's verdict on it.
+  claim before write_record(_, record) {
+    record.time_ms == sample.time_ms
+      and record.is_valid == (last Timeline.admit(time_ms: sample.time_ms) returned :valid)
+  }
+
+  // A rejected sample affects no later record.
+  claim if not is_accepted { @timeline == old @timeline and @filter == old @filter }
+
+  verdict = @timeline.admit(sample.time_ms)
+  match verdict {
+    :not_later(previous_ms) => return @reject(:not_later(sample.time_ms, previous_ms))
+    :after_gap => {
+      @counts.gaps += 1
+      @filter.restart()
+    }
+    :settling | :valid => {}
+  }
+
+  corrected = to_gravity(corrected_reading(sample, @gain))
+  filtered = @filter.push(corrected)
+  is_valid = verdict is :valid
+  write_record(edit @records, Record { time_ms: sample.time_ms, corrected, filtered, is_valid })
+  @counts.records += 1
+  if not is_valid { @counts.invalid += 1 }
+}
+
+fn Pipeline.reject(edit self, rejection: Rejection) {
+  write_report(edit @reports, @line_number, rejection)
+  @counts.rejected += 1
+}
+
+fn to_gravity(mgal: F64) -> Gravity {
+  (mgal * 1e6).round().to_int(-max_gravity, max_gravity)
+    else panic("the ranges of a sample's fields bound its corrected reading")
+}
+
+fn write_record(edit output: Output, record: Record) {
+  output.add_int(record.time_ms)
+  output.add(",")
+  output.add_mgal(record.corrected)
+  output.add(",")
+  output.add_mgal(record.filtered)
+  output.add(if record.is_valid { ",valid\n" } else { ",invalid\n" })
+}
+
+fn write_report(edit output: Output, line_number: Int, rejection: Rejection) {
+  output.add("gravfilter: rejected line ")
+  output.add_int(line_number)
+  output.add(": ")
+  match rejection {
+    :unreadable(reason) => output.add(reason)
+    :not_later(time_ms, previous_ms) => {
+      output.add("timestamp ")
+      output.add_int(time_ms)
+      output.add(" isn't later than ")
+      output.add_int(previous_ms)
+    }
+  }
+
+  output.add("\n")
+}

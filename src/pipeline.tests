@@ -1,0 +1,86 @@
+import ./parse { BadLine }
+
+type Run { records: Text = "", reports: Text = "", counts: Counts = Counts {} }
+
+// The input has to fit in one read.
+fn run(settings: Settings, input: Str) -> Run {
+  var pipeline = Pipeline(settings), lines = Lines(input.size + 1), outcome = Run {}
+  _ = lines.refill((edit space) => {
+    space[..input.size].copy_from(input.bytes)
+    input.size
+  })
+
+  loop {
+    is_drained = pipeline.drain(edit lines)
+    outcome.records.add(pipeline.records.pending().utf8_lossy())
+    outcome.reports.add(pipeline.reports.pending().utf8_lossy())
+    pipeline.records.clear()
+    pipeline.reports.clear()
+    if is_drained { return Run { ..outcome, counts: pipeline.counts } }
+  }
+}
+
+const two_samples = Settings { length: 2, max_gap_ms: 20, gain: 40.0 }
+
+test "a stream with a comment, two rejections and a gap" {
+  input = """
+    # line 7
+    10,100,0,0,0,0,0
+    20,200,0,0,0,0.5,0.25
+    20,900,0,0,0,0,0
+    30,300,90,10,0,0,0
+    40,900,999,0,0,0,0
+    51,-10,0,0,0,0,0
+    60,-20,0,0,0,0,0
+    70,-30,0,0,0,0,0
+
+    """
+  expect run(two_samples, input) == Run {
+    records: """
+      10,100.000,100.000,invalid
+      20,195.000,147.500,invalid
+      30,375.443,285.222,valid
+      51,-10.000,-10.000,invalid
+      60,-20.000,-15.000,invalid
+      70,-30.000,-25.000,valid
+
+      """,
+    reports: """
+      gravfilter: rejected line 4: timestamp 20 isn't later than 20
+      gravfilter: rejected line 6: the heading isn't a number from 0 to 360
+
+      """,
+    counts: Counts { records: 6, gaps: 1, invalid: 4, rejected: 2 },
+  }
+}
+
+test "nothing is lost when the records or the reports fill their buffer" {
+  copies = each(1, 2)
+  times = List.filled_by(3000, i => 1_700_000_000_000 + i)
+  outcome = run(two_samples, times.map(time => "{time},5,0,0,0,0,0\n".repeat(copies)).join(""))
+  expect outcome.records.lines().filter_map(line => line.cut(',').0.to_int()) == times
+  expect outcome.reports.lines().size == (copies - 1) * times.size
+}
+
+test "the longest record and reports fit in the room that's kept for them" {
+  var record = Output(1000), late = Output(1000), unreadable = Output(1000)
+  time_ms = Int.min_value()
+  low = -max_gravity
+  write_record(edit record, Record { time_ms, corrected: low, filtered: low, is_valid: false })
+  write_report(edit late, Int.max_value(), :not_later(time_ms, time_ms))
+  write_report(edit unreadable, Int.max_value(), :unreadable(each(BadLine.all).message))
+  expect [record, late, unreadable].all(output => output.pending().size <= max_entry_bytes)
+}
+
+test "the largest fields and gain stay in range" {
+  line = "1,{each(-1e7, 1e7)},{each(90, 270)},1000,0,100,{each(-100, 100)}\n"
+  expect run(Settings { ..two_samples, gain: 1000.0 }, line).counts.records == 1
+}
+
+test "a damaged line gets one record or one report" (position: u8, byte: u8) {
+  var line = copy "1000,980123.456,90.5,10.2,-45.25,0.125,-1e-2".bytes
+  if byte is '\n' | '#' { return }  // These make two lines, or a comment.
+  line[position % line.size] = byte
+  outcome = run(two_samples, "{line.utf8_lossy()}\n")
+  expect outcome.records.lines().size + outcome.reports.lines().size == 1
+}
