@@ -28,3 +28,6 @@
 - A gap inside an invalid window starts a whole new window.
 - A tolerated gap isn't filled in or counted. The filter takes the samples on its two sides as
   neighbors.
+- A last line needs no newline. A line of 64 KiB or more is rejected.
+- A rejection's line number counts every line, including comments and blank ones.
+- If standard error can't be written, the records still are.

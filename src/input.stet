@@ -1,0 +1,48 @@
+// Reads a file or standard input straight into the caller's buffer. It calls the ports itself,
+// since `io.Reader` has a buffer that grows, and `File.read_at` holds back a pipe's samples until
+// it can fill the caller's.
+import io
+import system { Disk, FsError }
+
+pub type Input = standard | file(file: io.File, offset: Size)
+
+pub fn Input.open(path: Path?) -> Input {
+  if path is some(named) { :file(io.open(named), 0) } else { :standard }
+}
+
+// Waits for some input, and returns its count of bytes, which is 0 at the end.
+pub fn Input.read(edit self, edit into: [u8]) -> Int {
+  match edit self {
+    :standard => read_standard_input(edit into)
+    :file(file, offset) => {
+      count = read_file(file, offset, edit into)
+      offset += count
+      count
+    }
+  }
+}
+
+fn read_standard_input(edit into: [u8]) -> Int {
+  reason: FsError = match Stdin.read_into(edit into) {
+    :ok(count) => return count
+    :closed => return 0
+    :failed(reason) => reason
+    :canceled => :canceled
+    :timed_out => :busy
+    :malformed => :other
+  }
+
+  fail io.Error { path: "standard input", reason }
+}
+
+fn read_file(file: io.File, offset: Size, edit into: [u8]) -> Int {
+  reason: FsError = match Disk.read_at_yielding(file.handle, offset, edit into) {
+    :ok(count) => return count
+    :failed(reason) => reason
+    :canceled => :canceled
+    :timed_out => :busy
+    :malformed => :other
+  }
+
+  fail file.error(reason)
+}

@@ -1,0 +1,68 @@
+// The command line.
+import cli
+import ./corrections { CouplingGain }
+import ./lowpass { Length }
+import ./pipeline { Settings }
+
+// Timestamps are whole milliseconds and have to rise, so no stream is faster than 1000 Hz.
+pub type Hertz = Decimal(3)
+pub type Rate = Hertz where 0 < it <= 1000
+
+// Corrects and filters marine gravity samples, from FILE or standard input.
+// Reads:  time_ms,reading_mgal,heading_deg,speed_knots,latitude_deg,horizontal_m/s2,vertical_m/s2
+// Writes: time_ms,corrected_mgal,filtered_mgal,valid|invalid
+pub data Options {
+  file: cli.FileOrDash?,
+  length: Length,      // the filter's length, in samples
+  rate: Rate,          // samples per second
+  max_gap: Duration?,  // the longest tolerated time between samples (default: the filter's length)
+  // the meter's error in mGal, with both accelerations at 1 m/s2
+  cross_coupling: CouplingGain = 1.0,
+}
+
+pub Options is cli.Cli {
+  file as "FILE",
+  length as "-n --length SAMPLES",
+  rate as "-r --rate HZ",
+  max_gap as "-g --max-gap TIME",
+  cross_coupling as "--cross-coupling GAIN"
+}
+
+pub table BadGap | message: LogLine {
+  too_short      | "--max-gap is shorter than the time between samples, so no output could be valid"
+  too_long       | "--max-gap is longer than the filter, which lasts --length / --rate seconds"
+}
+
+// Returns the longest time between two samples that isn't a gap.
+pub fn gap_limit_ms(length: Length, rate: Rate, asked_ms: Int?) -> Size {
+  // No setting lets a gap longer than the filter pass. A rate's units are mHz.
+  claim if succeeds { result * rate.units <= length * 1_000_000 }
+
+  // Without a setting, every gap up to the filter's length is tolerated.
+  claim if asked_ms is none { succeeds and (result + 1) * rate.units > length * 1_000_000 }
+  claim if succeeds and asked_ms is some(ms) { result == ms }
+
+  filter_ms = length * 1_000_000 / rate.units
+  limit_ms = asked_ms else return filter_ms
+  if limit_ms > filter_ms { fail BadGap.too_long }
+  if limit_ms < Int(1_000_000).ceil_div(rate.units) { fail BadGap.too_short }
+  limit_ms
+}
+
+pub fn Options.settings(self) -> Settings {
+  max_gap_ms = gap_limit_ms(@length, @rate, @max_gap.map(gap => gap.ms())) catch problem {
+    fail cli.invalid("gravfilter", problem.message)
+  }
+
+  Settings { length: @length, max_gap_ms, gain: @cross_coupling }
+}
+
+test "the limit is the filter's length in time, unless a shorter one is set" {
+  expect gap_limit_ms(240, 1, none) == 240_000
+  expect gap_limit_ms(30, 0.1, none) == 300_000
+  expect gap_limit_ms(10, 3, none) == 3333
+  expect gap_limit_ms(10, 3, 3333) == 3333
+  expect gap_limit_ms(10, 3, 3334) fails :too_long
+  expect gap_limit_ms(10, 3, 334) == 334
+  expect gap_limit_ms(10, 3, 333) fails :too_short
+}
