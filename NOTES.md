@@ -31,3 +31,7 @@
 - A last line needs no newline. A line of 64 KiB or more is rejected.
 - A rejection's line number counts every line, including comments and blank ones.
 - If standard error can't be written, the records still are.
+- When a signal or a read error stops the input partway through a line, that line is rejected.
+- After a signal, the program waits as long as it takes to write the records that it owes. A second
+  Ctrl-C ends it at once, without them.
+- When output is lost, the summary still counts the records that couldn't be written.

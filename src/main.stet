@@ -1,6 +1,8 @@
 // gravfilter --length SAMPLES --rate HZ [--max-gap TIME] [--cross-coupling GAIN] [FILE]
 import cli
 import io
+import sockets
+import tasks
 import unix { Stderr }
 import ./input { Input }
 import ./lines { Lines }
@@ -20,7 +22,11 @@ fn flush(edit pipeline: Pipeline) {
   }
 
   if not pipeline.records.pending().is_empty() {
-    io.write_stdout(pipeline.records.pending()) catch cause { fail OutputLost { cause } }
+    // These samples have been accepted, so their records are written even after Ctrl-C.
+    tasks.uncanceled(forever, () => io.write_stdout(pipeline.records.pending())) catch cause {
+      fail OutputLost { cause }
+    }
+
     pipeline.records.clear()
   }
 }
@@ -29,7 +35,14 @@ fn flush(edit pipeline: Pipeline) {
 fn filter_stream(edit input: Input, edit pipeline: Pipeline) {
   var lines = Lines(input_bytes), has_ended = false
   while not has_ended {
-    has_ended = lines.refill((edit space) => input.read(edit space)) == 0
+    count = lines.refill((edit space) => input.read(edit space)) catch e {
+      if lines.is_in_line() { pipeline.reject_unfinished_line() }
+      flush(edit pipeline)
+      if e.reason is :canceled { return }
+      fail e
+    }
+
+    has_ended = count == 0
     if has_ended { lines.finish() }
     while not pipeline.drain(edit lines) { flush(edit pipeline) }
     flush(edit pipeline)
@@ -58,7 +71,12 @@ fn main() -> u8 {
   settings = options.settings() catch e { return cli.report(e) }
   var input = Input.open(options.file?.path()) catch e { return io.report(2, "gravfilter: {e}") }
   var pipeline = Pipeline(settings)
-  exit_code = run(edit input, edit pipeline)
+
+  // A live run usually ends by a signal, and still owes its last records and its summary.
+  (exit_code, received) =
+    sockets.until_signal([:int, :term, :hup], forever, () => { run(edit input, edit pipeline) })
+
   io.print_error(summary(pipeline.counts))
+  if received is some(signal) { Signals.exit_with_signal(signal) }
   exit_code
 }

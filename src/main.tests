@@ -1,4 +1,5 @@
 // These tests run the real main on a simulated machine.
+import unix { SignalKind }
 import server/scenarios { CommandResult, becomes_true, run_command, start_command }
 
 const survey_line = "0,100,0,0,0,0,0\n1000,200,0,0,0,2,3\n2000,300,90,10,60,0,0"
@@ -75,6 +76,21 @@ test "a live sample is written at once, and lost output ends the run" with scena
     process.type_text("00,0,0,0,0,0\n")
     expect process.wait_for_exit(1s) == 3
     expect process.stderr().contains("output was lost")
+  })
+}
+
+test "a signal ends a live run with its summary, and half a line isn't a sample" with scenarios {
+  (signal, exit_code) = each((SignalKind.int, 130), (SignalKind.term, 143), (SignalKind.hup, 129))
+  with_tool(() => {
+    process = start_command("-n 2 -r 1")
+    process.type_text("0,100,0,0,0,0,0\n1000,100,0,0,0,0,1")
+    expect becomes_true(1s, () => process.stdout() != "")
+    process.signal(signal)
+    expect process.wait_for_exit(1s) == exit_code
+    expect process.stdout() == "0,100.000,100.000,invalid\n"
+    expect process.stderr()
+      == "gravfilter: rejected line 2: reading stopped before its end\n"
+        + "gravfilter: records=1 gaps=0 invalid=1 rejected=1\n"
   })
 }
 

@@ -50,6 +50,12 @@ pub fn Pipeline.drain(edit self, edit lines: Lines) -> Bool {
   false
 }
 
+// For when reading stops partway through a line, whose last number may have lost some digits.
+pub fn Pipeline.reject_unfinished_line(edit self) {
+  @line_number += 1
+  @reject(:unreadable("reading stopped before its end"))
+}
+
 fn Pipeline.handle_line(edit self, line: Line) {
   @line_number += 1
   :text(text) = line else return @reject(:unreadable("it's too long"))
