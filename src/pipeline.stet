@@ -72,6 +72,7 @@ fn Pipeline.handle_sample(edit self, sample: Sample) {
   claim write_report.calls.size == if is_accepted { 0 } else { 1 }
 
   // The record has the sample's time, and the timeline's verdict on it.
+  claim Timeline.admit.calls.size == 1
   claim before write_record(_, record) {
     record.time_ms == sample.time_ms
       and record.is_valid == (last Timeline.admit(time_ms: sample.time_ms) returned :valid)
