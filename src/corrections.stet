@@ -1,6 +1,8 @@
 // The corrections for the ship's motion. Each is in mGal, and is added to the reading.
 import ./sample { Sample }
 
+part proofs/corrections
+
 const earth_rotation = 7.292115e-5  // In rad/s.
 const earth_radius = 6_371_000.0    // In meters.
 const knot = 1852.0 / 3600.0        // In m/s.
@@ -23,9 +25,25 @@ fn Motion.times(self, other: Motion) -> Motion {
   }
 }
 
-fn motion_of(sample: Sample) -> Motion {
+// Proofs can't see into `sin` and `cos`, so these ranges are checked on every call.
+type Sine = F64 where -1.0 <= it <= 1.0
+type LatitudeCosine = F64 where 0.0 <= it <= 1.0
+data Angles { sin_heading: Sine, cos_heading: Sine, cos_latitude: LatitudeCosine }
+
+fn angles_of(sample: Sample) -> Angles {
+  // Every heading from 1° to 179° goes east.
+  tested claim if 1.0 <= sample.heading <= 179.0 { result.sin_heading >= 0.017 }
+
   heading = sample.heading.to_radians()
-  direction = Motion { east: heading.sin(), north: heading.cos() }
+  Angles {
+    sin_heading: heading.sin(),
+    cos_heading: heading.cos(),
+    cos_latitude: sample.latitude.to_radians().cos(),
+  }
+}
+
+fn motion_of(sample: Sample, angles: Angles) -> Motion {
+  direction = Motion { east: angles.sin_heading, north: angles.cos_heading }
   accelerations = Motion { horizontal: sample.horizontal, vertical: sample.vertical }
   direction * (sample.speed * knot) + accelerations
 }
@@ -54,12 +72,34 @@ fn cross_coupling(motion: Motion, gain: CouplingGain) -> F64 {
   -gain * motion.horizontal * motion.vertical
 }
 
+fn corrected_at(sample: Sample, angles: Angles, gain: CouplingGain) -> F64 {
+  motion = motion_of(sample, angles)
+  sample.reading + eotvos(motion, angles.cos_latitude) + cross_coupling(motion, gain)
+}
+
 // Returns the sample's reading with both corrections, in mGal.
 pub fn corrected_reading(sample: Sample, gain: CouplingGain) -> F64 {
   claim never allocates
   claim never frees
+  spec coupling = -gain * sample.horizontal * sample.vertical
+  spec east_knots = sample.speed * sample.heading.to_radians().sin()
+  spec north_knots = sample.speed * sample.heading.to_radians().cos()
 
-  motion = motion_of(sample)
-  cos_latitude = sample.latitude.to_radians().cos()
-  sample.reading + eotvos(motion, cos_latitude) + cross_coupling(motion, gain)
+  // A ship at rest gets no Eötvös correction, whatever its heading and latitude.
+  claim if sample.speed == 0.0 { result == sample.reading + coupling }
+
+  // Making a hundredth of a knot to the east raises it, even at a pole.
+  claim if east_knots >= 0.01 { result > sample.reading + coupling }
+
+  // It's the textbook's formula in knots, to a thousandth of a mGal.
+  spec textbook = 7.5027761 * east_knots * sample.latitude.to_radians().cos()
+    + 0.0041540274 * (east_knots * east_knots + north_knots * north_knots)
+  claim (result - (sample.reading + textbook + coupling)).abs() <= 0.001
+
+  // No sample or gain takes it out of the filter's range.
+  claim result.abs() <= 2.1e7
+
+  angles = angles_of(sample)
+  proof corrections_add_up(sample, angles, gain)
+  corrected_at(sample, angles, gain)
 }

@@ -38,6 +38,15 @@ test "a ship at rest gets no Eötvös correction" (sample: Sample) {
   expect corrected_reading(Sample { ..sample, speed: 0.0 }, 0.0) == sample.reading
 }
 
+test "the angles are in range all around the compass, and from pole to pole" {
+  for degrees in 0..=360 {
+    angles =
+      angles_of(Sample { ..at_rest, heading: F64(degrees), latitude: F64(degrees - 180) / 2.0 })
+    expect (angles.sin_heading.powi(2) + angles.cos_heading.powi(2) - 1.0).abs() <= 1e-15
+    expect angles.cos_latitude > 0.0
+  }
+}
+
 test "going east raises it, and the more so the faster" {
   latitude = F64(each(-90, -45, 0, 30, 89, 90))
   heading = F64(each(1, 45, 90, 179))
