@@ -3,6 +3,8 @@
 // same time at any length, and the totals are whole numbers, so they never drift.
 import ./sample { Gravity, max_gravity }
 
+part proofs/lowpass
+
 // The filter's length in samples. At this limit, a total of the largest values still fits an Int.
 pub type Length = Int where 1 <= it <= max_length
 pub const max_length = 1_000_000
@@ -29,12 +31,13 @@ type MovingAverage {
 
 fn MovingAverage.new(width: Int) -> MovingAverage {
   require 1 <= width <= max_width
+  claim result.slots.size == width and result.seen.size == 0
 
   MovingAverage { slots: List.filled(width, 0) }
 }
 
 fn MovingAverage.restart(edit self) {
-  claim @seen.size == 0
+  claim @seen.size == 0 and @slots.size == old @slots.size
 
   @next = 0
   @count = 0
@@ -44,8 +47,9 @@ fn MovingAverage.restart(edit self) {
 
 // Returns the mean of the latest values, or of all since the restart if they're too few to fill it.
 fn MovingAverage.push(edit self, value: Gravity) -> Gravity {
-  claim @seen == old @seen + [value]
+  claim @seen == old @seen + [value] and @slots.size == old @slots.size
   claim result == @seen[@seen.size - @count..].sum() / @count
+  claim result == latest_mean(@seen, @slots.size)
 
   if @count == @slots.size { @total -= @slots[@next] } else { @count += 1 }
   @total += value
@@ -55,13 +59,63 @@ fn MovingAverage.push(edit self, value: Gravity) -> Gravity {
   @total / @count
 }
 
-pub type LowPass { stages: List<MovingAverage> }
+// The mean of the latest `width` values, or of all of them if there are fewer.
+spec fn latest_mean(values: [Int], width: Int) -> Int {
+  count = min(width, values.size)
+  if count <= 0 { 0 } else { values[values.size - count..].sum() / count }
+}
+
+// What one moving average gives for each of the values.
+spec fn moving_means(values: [Int], width: Int) -> [Int] {
+  claim result.size == values.size
+
+  if values.size == 0 { return [] }
+  moving_means(values[..values.size - 1], width) + [latest_mean(values, width)]
+}
+
+// The widths are as even as they can be, and together they reach back over exactly `length` values.
+spec fn stage_width(length: Int, stage: Int) -> Int { (length + 3 + stage) / 4 }
+
+claim every length: Length {
+  1 + range_list(0, stage_count).sum(stage => stage_width(length, stage) - 1) == length
+}
+
+// The values after they've been through the first `stages` moving averages.
+spec fn after_stages(values: [Int], length: Int, stages: Int) -> [Int] {
+  claim result.size == values.size
+
+  if stages <= 0 { return values }
+  moving_means(after_stages(values, length, stages - 1), stage_width(length, stages - 1))
+}
+
+// The plain version of the filter: its output for the last of these values.
+pub spec fn smoothed(values: [Int], length: Int) -> Int {
+  after_stages(values, length, 4).last() else 0
+}
+
+// Whether the latest `count` values, or all of them if there are fewer, are from `low` to `high`.
+pub spec fn ends_within(values: [Int], count: Int, low: Int, high: Int) -> Bool {
+  every i in max(0, values.size - count)..values.size { low <= values[i] <= high }
+}
+
+// `seen` is every value since the last restart.
+pub type LowPass {
+  stages: List<MovingAverage>,
+  pub readonly length: ProofOnly<Length>,
+  pub readonly seen: ProofOnly<List<Gravity>> = proof_only([]),
+}
+  claim @stages.size == stage_count
+  claim every i, stage in @stages { stage.slots.size == stage_width(@length, i) }
+  claim every i, stage in @stages { stage.seen == after_stages(@seen, @length, i) }
 
 pub fn LowPass.new(length: Length) -> LowPass {
+  claim result.length == length and result.seen.size == 0
+
   // Each stage after the first overlaps the others by one sample, so the widths add up to 3 more.
   widths_total = length + stage_count - 1
   LowPass {
     stages: List.filled_by(stage_count, i => MovingAverage((widths_total + i) / stage_count)),
+    length: proof_only(length),
   }
 }
 
@@ -69,15 +123,42 @@ pub fn LowPass.new(length: Length) -> LowPass {
 pub fn LowPass.restart(edit self) {
   claim never allocates
   claim never frees
+  claim @seen.size == 0 and @length == old @length
 
   for edit stage in @stages { stage.restart() }
+  @seen = proof_only([])
 }
 
 pub fn LowPass.push(edit self, value: Gravity) -> Gravity {
   claim never allocates
   claim never frees
+  claim @seen == old @seen + [value] and @length == old @length
 
-  var smoothed = value
-  for edit stage in @stages { smoothed = stage.push(smoothed) }
-  smoothed
+  // The output depends on nothing from before the last restart.
+  claim result == smoothed(@seen, @length)
+
+  // It's never outside the range of the latest values, so steady gravity comes out unchanged.
+  claim every low: Gravity {
+    every high: Gravity {
+      if ends_within(@seen, @length, low, high) { low <= result <= high }
+    }
+  } by {
+    smoothed_is_within(@seen, @length, low, high)
+  }
+
+  spec earlier = @seen
+  spec all = @seen + [value]
+  var output = value
+  for at, edit stage in @stages {
+    invariant @stages.size == stage_count
+    invariant every i in 0..stage_count { @stages[i].slots.size == stage_width(@length, i) }
+    invariant every i in 0..at { @stages[i].seen == after_stages(all, @length, i) }
+    invariant every i in at..stage_count { @stages[i].seen == after_stages(earlier, @length, i) }
+    invariant after_stages(all, @length, at) == after_stages(earlier, @length, at) + [output]
+
+    output = stage.push(output)
+  }
+
+  @seen = proof_only(all)
+  output
 }

@@ -53,6 +53,18 @@ test "steady gravity comes out unchanged, whatever came before" (
   expect filtered(length, before + List.filled(length, steady)).last() == steady
 }
 
+test "a long filter lags a ramp by half its length, and forgets it at a restart" {
+  length = each(241, 2400, 10_002, 10_003)
+  var filter = LowPass(length)
+  for at in 0..2 * length {
+    output = filter.push(2 * at)
+    if at >= length - 1 { expect output == 2 * at - (length - 1) }
+  }
+
+  filter.restart()
+  for _ in 0..=length { expect filter.push(-max_gravity) == -max_gravity }
+}
+
 test "a restart forgets everything" (
   length: ShortLength,
   before: List<Gravity>,
