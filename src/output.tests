@@ -17,6 +17,13 @@ test "any gravity reads back to within half of its last place" (gravity: Gravity
   expect (microgal * 1000 - gravity).abs() <= 500
 }
 
+test "the ends of the integers, and each count of digits" {
+  number = each(Int.min_value(), -1, 0, 1, Int.max_value()) / Int(10).pow(each(0..=18))
+  var output = Output(20)
+  output.add_int(number)
+  expect output.pending() == "{number}".bytes
+}
+
 test "pieces are kept in order until they're cleared" (number: Int) {
   var output = Output(22)
   output.add("<")

@@ -3,7 +3,7 @@
 import ./corrections { CouplingGain, corrected_reading }
 import ./lines { Line, Lines }
 import ./lowpass { Length, LowPass }
-import ./output { Output }
+import ./output { Output, mgal_text }
 import ./parse { is_blank_or_comment, parse_sample }
 import ./sample { Gravity, Sample, max_gravity }
 import ./timeline { Timeline }
@@ -109,7 +109,14 @@ fn to_gravity(mgal: F64) -> Gravity {
     else panic("the ranges of a sample's fields bound its corrected reading")
 }
 
+spec fn record_text(record: Record) -> [u8] {
+  flag = if record.is_valid { "valid" } else { "invalid" }
+  "{record.time_ms}," + mgal_text(record.corrected) + "," + mgal_text(record.filtered) + ",{flag}\n"
+}
+
 fn write_record(edit output: Output, record: Record) {
+  claim output.extends(old output, record_text(record))
+
   output.add_int(record.time_ms)
   output.add(",")
   output.add_mgal(record.corrected)
@@ -118,7 +125,16 @@ fn write_record(edit output: Output, record: Record) {
   output.add(if record.is_valid { ",valid\n" } else { ",invalid\n" })
 }
 
+spec fn report_text(line_number: Int, rejection: Rejection) -> [u8] {
+  "gravfilter: rejected line {line_number}: " + match rejection {
+    :unreadable(reason) => "{reason}\n"
+    :not_later(time_ms, previous_ms) => "timestamp {time_ms} isn't later than {previous_ms}\n"
+  }
+}
+
 fn write_report(edit output: Output, line_number: Int, rejection: Rejection) {
+  claim output.extends(old output, report_text(line_number, rejection))
+
   output.add("gravfilter: rejected line ")
   output.add_int(line_number)
   output.add(": ")
