@@ -18,7 +18,7 @@ fn flush(edit pipeline: Pipeline) {
   if not pipeline.reports.pending().is_empty() {
     // A broken standard error mustn't stop the logging. The exit code still tells of a rejection.
     _ = Stderr.write(pipeline.reports.pending())
-    pipeline.reports.clear()
+    pipeline.clear_reports()
   }
 
   if not pipeline.records.pending().is_empty() {
@@ -27,7 +27,7 @@ fn flush(edit pipeline: Pipeline) {
       fail OutputLost { cause }
     }
 
-    pipeline.records.clear()
+    pipeline.clear_records()
   }
 }
 

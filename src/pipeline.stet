@@ -2,7 +2,7 @@
 // uses no port, and only `new` allocates.
 import ./corrections { CouplingGain, corrected_reading }
 import ./lines { Line, Lines }
-import ./lowpass { Length, LowPass }
+import ./lowpass { Length, LowPass, smoothed }
 import ./output { Output, mgal_text }
 import ./parse { is_blank_or_comment, parse_sample }
 import ./sample { Gravity, Sample, max_gravity }
@@ -17,15 +17,27 @@ pub data Counts { records: Int = 0, gaps: Int = 0, invalid: Int = 0, rejected: I
 type Record { time_ms: Int, corrected: Gravity, filtered: Gravity, is_valid: Bool }
 type Rejection = unreadable(Str) | not_later(time_ms: Int, previous_ms: Int)
 
+// `log` is every record that was made.
 pub type Pipeline {
   gain: CouplingGain,
   timeline: Timeline,
   filter: LowPass,
   line_number: Int = 0,
   pub readonly counts: Counts = Counts {},
-  pub records: Output,
-  pub reports: Output,
+  pub readonly records: Output,
+  pub readonly reports: Output,
+  log: ProofOnly<List<Record>> = proof_only([]),
 }
+  // The output is one record for each accepted sample, in order, and nothing else.
+  claim @log.map(record => record.time_ms) == @timeline.times
+  claim @records.added == @log.flat_map(record => record_text(record))
+
+  // The filter has had the values since the last gap, each just once, and no others.
+  claim @filter.length == @timeline.window
+  claim @timeline.is_last_stretch(@filter.seen.size)
+  claim every i, value in @filter.seen {
+    value == @log[@log.size - @filter.seen.size + i].corrected
+  }
 
 pub fn Pipeline.new(settings: Settings) -> Pipeline {
   Pipeline {
@@ -49,6 +61,9 @@ pub fn Pipeline.drain(edit self, edit lines: Lines) -> Bool {
 
   false
 }
+
+pub fn Pipeline.clear_records(edit self) { @records.clear() }
+pub fn Pipeline.clear_reports(edit self) { @reports.clear() }
 
 // For when reading stops partway through a line, whose last number may have lost some digits.
 pub fn Pipeline.reject_unfinished_line(edit self) {
@@ -78,6 +93,29 @@ fn Pipeline.handle_sample(edit self, sample: Sample) {
       and record.is_valid == (last Timeline.admit(time_ms: sample.time_ms) returned :valid)
   }
 
+  // Its values are the sample's corrected reading, and the filter's output for that.
+  claim if is_accepted {
+    @log.last() is some(record)
+      and @log == old @log + [record]
+      and record.corrected == to_gravity(corrected_reading(sample, @gain))
+      and record.filtered == smoothed(@filter.seen, @timeline.window)
+      and record.is_valid == (@filter.seen.size > @timeline.window)
+  }
+
+  // A valid value is never outside the range of the latest window, and there's no gap in that.
+  claim if is_accepted and @log.last() is some(record) and record.is_valid {
+    first = @log.size - @timeline.window
+    first > 0
+      and (every i in first..@log.size { not @timeline.has_gap_before(i) })
+      and every low: Gravity {
+        every high: Gravity {
+          if every i in first..@log.size { low <= @log[i].corrected <= high } {
+            low <= record.filtered <= high
+          }
+        }
+      }
+  }
+
   // A rejected sample affects no later record.
   claim if not is_accepted { @timeline == old @timeline and @filter == old @filter }
 
@@ -94,7 +132,9 @@ fn Pipeline.handle_sample(edit self, sample: Sample) {
   corrected = to_gravity(corrected_reading(sample, @gain))
   filtered = @filter.push(corrected)
   is_valid = verdict is :valid
-  write_record(edit @records, Record { time_ms: sample.time_ms, corrected, filtered, is_valid })
+  record = Record { time_ms: sample.time_ms, corrected, filtered, is_valid }
+  write_record(edit @records, record)
+  @log = proof_only(@log + [record])
   @counts.records += 1
   if not is_valid { @counts.invalid += 1 }
 }
@@ -105,6 +145,10 @@ fn Pipeline.reject(edit self, rejection: Rejection) {
 }
 
 fn to_gravity(mgal: F64) -> Gravity {
+  proved require mgal.abs() <= 2.1e7
+  claim never panics
+  claim (F64(result) - mgal * 1e6).abs() <= 0.51
+
   (mgal * 1e6).round().to_int(-max_gravity, max_gravity)
     else panic("the ranges of a sample's fields bound its corrected reading")
 }

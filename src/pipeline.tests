@@ -14,8 +14,8 @@ fn run(settings: Settings, input: Str) -> Run {
     is_drained = pipeline.drain(edit lines)
     outcome.records.add(pipeline.records.pending().utf8_lossy())
     outcome.reports.add(pipeline.reports.pending().utf8_lossy())
-    pipeline.records.clear()
-    pipeline.reports.clear()
+    pipeline.clear_records()
+    pipeline.clear_reports()
     if is_drained { return Run { ..outcome, counts: pipeline.counts } }
   }
 }

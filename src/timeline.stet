@@ -28,6 +28,14 @@ pub spec fn Timeline.has_gap_before(self, i: Int) -> Bool {
   0 < i < @times.size and @times[i] - @times[i - 1] > @max_gap_ms
 }
 
+// Whether exactly `count` samples have been accepted since the last gap, or else since the start.
+pub spec fn Timeline.is_last_stretch(self, count: Int) -> Bool {
+  first = @times.size - count
+  0 <= first <= @times.size
+    and (first == 0 or @has_gap_before(first))
+    and every i in first + 1..@times.size { not @has_gap_before(i) }
+}
+
 pub fn Timeline.new(window: Length, max_gap_ms: Size) -> Timeline {
   claim result.window == window and result.max_gap_ms == max_gap_ms and result.times.size == 0
 
