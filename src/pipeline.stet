@@ -54,6 +54,7 @@ pub fn Pipeline.new(settings: Settings) -> Pipeline {
 pub fn Pipeline.drain(edit self, edit lines: Lines) -> Bool {
   claim never allocates
   claim never frees
+  claim if result { not lines.has_whole_line() }
 
   while min(@records.room(), @reports.room()) >= max_entry_bytes {
     if not lines.next(line => @handle_line(line)) { return true }
