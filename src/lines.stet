@@ -3,6 +3,10 @@
 // A line is too long if it doesn't fit in the buffer along with its newline.
 pub type Line = text([u8]) | too_long
 
+pub spec fn Line.content(self) -> List<u8>? {
+  if self is :text(text) { some(text) } else { none }
+}
+
 // `bytes[start..end]` has arrived, and hasn't been passed on yet. `is_overlong` says that the
 // beginning of the current line was dropped, to make room, and `dropped` is that beginning.
 // `arrived` is all the input so far, and `passed` is each line that has been passed on, in full.
@@ -25,6 +29,11 @@ pub type Lines {
 pub spec fn with_newlines(lines: [List<u8>]) -> [u8] { lines.flat_map(line => line + ['\n']) }
 
 pub spec fn Lines.capacity(self) -> Int { @bytes.size }
+
+// The text of each line that has been passed on, or none for one that was too long.
+pub spec fn Lines.texts(self) -> [List<u8>?] {
+  @passed.map(line => if line.size < @bytes.size { some(line) } else { none })
+}
 
 // The input that comes after the lines that have been passed on.
 pub spec fn Lines.rest(self) -> [u8] { @dropped + @bytes[@start..@end] }

@@ -15,6 +15,8 @@ type OutputLost { cause: io.Error }
 
 // Writes out all that's pending. If the disk has stalled this waits, and nothing more is read.
 fn flush(edit pipeline: Pipeline) {
+  claim pipeline.handled == old pipeline.handled
+
   if not pipeline.reports.pending().is_empty() {
     // A broken standard error mustn't stop the logging. The exit code still tells of a rejection.
     _ = Stderr.write(pipeline.reports.pending())
@@ -33,8 +35,12 @@ fn flush(edit pipeline: Pipeline) {
 
 // Every record is written before the next wait for input, so a live stream is never held back.
 fn filter_stream(edit input: Input, edit pipeline: Pipeline) {
+  proved require pipeline.handled == []
+
   var lines = Lines(input_bytes), has_ended = false
   while not has_ended {
+    invariant pipeline.handled == lines.texts() and not lines.has_whole_line()
+
     count = lines.refill((edit space) => input.read(edit space)) catch e {
       if lines.is_in_line() { pipeline.reject_unfinished_line() }
       flush(edit pipeline)
@@ -44,13 +50,20 @@ fn filter_stream(edit input: Input, edit pipeline: Pipeline) {
 
     has_ended = count == 0
     if has_ended { lines.finish() }
-    while not pipeline.drain(edit lines) { flush(edit pipeline) }
+    while not pipeline.drain(edit lines) {
+      invariant pipeline.handled == lines.texts()
+
+      flush(edit pipeline)
+    }
+
     flush(edit pipeline)
   }
 }
 
 // Returns the exit code.
 fn run(edit input: Input, edit pipeline: Pipeline) -> u8 {
+  proved require pipeline.handled == []
+
   filter_stream(edit input, edit pipeline) catch e {
     return match e {
       io.Error(cause) => io.report(2, "gravfilter: {cause}")

@@ -14,7 +14,14 @@ pub table BadLine | message: Str {
 }
 
 // Blank lines and comments aren't samples, so they're neither accepted nor rejected.
+pub spec fn is_skipped(line: [u8]) -> Bool {
+  first = line.find_where(byte => not byte.is_space()) else return true
+  line[first] == '#'
+}
+
 pub fn is_blank_or_comment(line: [u8]) -> Bool {
+  claim result == is_skipped(line)
+
   text = line.trim_start()
   text.is_empty() or text[0] == '#'
 }

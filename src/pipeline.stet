@@ -4,7 +4,7 @@ import ./corrections { CouplingGain, corrected_reading }
 import ./lines { Line, Lines }
 import ./lowpass { Length, LowPass, smoothed }
 import ./output { Output, mgal_text }
-import ./parse { is_blank_or_comment, parse_sample }
+import ./parse { is_blank_or_comment, is_skipped, parse_sample }
 import ./sample { Gravity, Sample, max_gravity }
 import ./timeline { Timeline }
 
@@ -17,7 +17,8 @@ pub data Counts { records: Int = 0, gaps: Int = 0, invalid: Int = 0, rejected: I
 type Record { time_ms: Int, corrected: Gravity, filtered: Gravity, is_valid: Bool }
 type Rejection = unreadable(Str) | not_later(time_ms: Int, previous_ms: Int)
 
-// `log` is every record that was made.
+// `handled` is each line so far, or none for one that was too long or unfinished. `log` is every
+// record that was made.
 pub type Pipeline {
   gain: CouplingGain,
   timeline: Timeline,
@@ -26,8 +27,11 @@ pub type Pipeline {
   pub readonly counts: Counts = Counts {},
   pub readonly records: Output,
   pub readonly reports: Output,
+  pub readonly handled: ProofOnly<List<List<u8>?>> = proof_only([]),
   log: ProofOnly<List<Record>> = proof_only([]),
 }
+  claim @line_number == @handled.size
+
   // The output is one record for each accepted sample, in order, and nothing else.
   claim @log.map(record => record.time_ms) == @timeline.times
   claim @records.added == @log.flat_map(record => record_text(record))
@@ -40,6 +44,8 @@ pub type Pipeline {
   }
 
 pub fn Pipeline.new(settings: Settings) -> Pipeline {
+  claim result.handled == []
+
   Pipeline {
     gain: settings.gain,
     timeline: Timeline(settings.length, settings.max_gap_ms),
@@ -54,9 +60,16 @@ pub fn Pipeline.new(settings: Settings) -> Pipeline {
 pub fn Pipeline.drain(edit self, edit lines: Lines) -> Bool {
   claim never allocates
   claim never frees
+  proved require @handled == lines.texts()
+
+  // Each line is handled once and in order, and none is left waiting.
+  claim @handled == lines.texts()
   claim if result { not lines.has_whole_line() }
+  claim lines.arrived == old lines.arrived and lines.capacity() == (old lines).capacity()
 
   while min(@records.room(), @reports.room()) >= max_entry_bytes {
+    invariant @handled == lines.texts()
+
     if not lines.next(line => @handle_line(line)) { return true }
   }
 
@@ -68,12 +81,34 @@ pub fn Pipeline.clear_reports(edit self) { @reports.clear() }
 
 // For when reading stops partway through a line, whose last number may have lost some digits.
 pub fn Pipeline.reject_unfinished_line(edit self) {
+  claim @handled == old @handled + [none] and @has_only_rejected(old self)
+
   @line_number += 1
+  @handled = proof_only(@handled + [none])
   @reject(:unreadable("reading stopped before its end"))
 }
 
 fn Pipeline.handle_line(edit self, line: Line) {
+  spec content = line.content()
+  claim @handled == old @handled + [content]
+
+  // A line is skipped, reported, or else parsed and handled as one sample.
+  claim if content is not some(bytes) {
+    @has_only_rejected(old self)
+  } else if is_skipped(bytes) {
+    identical(self, Pipeline { ..old self, line_number: @line_number, handled: @handled })
+  } else if parse_sample(bytes) fails {
+    @has_only_rejected(old self)
+  } else {
+    Pipeline.handle_sample.calls.size == 1
+  }
+
+  claim before Pipeline.handle_sample(_, sample) {
+    content is some(bytes) and parse_sample(bytes) returns parsed and identical(parsed, sample)
+  }
+
   @line_number += 1
+  @handled = proof_only(@handled + [content])
   :text(text) = line else return @reject(:unreadable("it's too long"))
   if is_blank_or_comment(text) { return }
   sample = parse_sample(text) catch problem { return @reject(:unreadable(problem.message)) }
@@ -118,7 +153,12 @@ fn Pipeline.handle_sample(edit self, sample: Sample) {
   }
 
   // A rejected sample affects no later record.
-  claim if not is_accepted { @timeline == old @timeline and @filter == old @filter }
+  claim if not is_accepted { @has_only_rejected(old self) }
+  claim if is_accepted {
+    @reports == old @reports and @counts.rejected == old @counts.rejected
+  }
+
+  claim @handled == old @handled
 
   verdict = @timeline.admit(sample.time_ms)
   match verdict {
@@ -140,7 +180,21 @@ fn Pipeline.handle_sample(edit self, sample: Sample) {
   if not is_valid { @counts.invalid += 1 }
 }
 
+// Whether one report with the latest line's number was added, and the rest is as it was.
+pub spec fn Pipeline.has_only_rejected(self, earlier: Pipeline) -> Bool {
+  (earlier.reports.added + "gravfilter: rejected line {@line_number}: ").is_prefix_of(
+    @reports.added
+  )
+    and @counts.rejected == earlier.counts.rejected + 1
+    and @timeline == earlier.timeline
+    and @filter == earlier.filter
+    and @records == earlier.records
+}
+
 fn Pipeline.reject(edit self, rejection: Rejection) {
+  claim @reports.extends(old @reports, report_text(@line_number, rejection))
+  claim @has_only_rejected(old self) and @handled == old @handled
+
   write_report(edit @reports, @line_number, rejection)
   @counts.rejected += 1
 }
