@@ -15,7 +15,7 @@ type OutputLost { cause: io.Error }
 
 // Writes out all that's pending. If the disk has stalled this waits, and nothing more is read.
 fn flush(edit pipeline: Pipeline) {
-  claim pipeline.handled == old pipeline.handled
+  claim pipeline.handled == old pipeline.handled and pipeline.counts == old pipeline.counts
 
   if not pipeline.reports.pending().is_empty() {
     // A broken standard error mustn't stop the logging. The exit code still tells of a rejection.
@@ -35,11 +35,14 @@ fn flush(edit pipeline: Pipeline) {
 
 // Every record is written before the next wait for input, so a live stream is never held back.
 fn filter_stream(edit input: Input, edit pipeline: Pipeline) {
-  proved require pipeline.handled == []
+  proved require pipeline.is_new()
+  claim pipeline.counts_every_line()
 
   var lines = Lines(input_bytes), has_ended = false
   while not has_ended {
-    invariant pipeline.handled == lines.texts() and not lines.has_whole_line()
+    invariant pipeline.handled == lines.texts()
+      and pipeline.counts_every_line()
+      and not lines.has_whole_line()
 
     count = lines.refill((edit space) => input.read(edit space)) catch e {
       if lines.is_in_line() { pipeline.reject_unfinished_line() }
@@ -51,7 +54,7 @@ fn filter_stream(edit input: Input, edit pipeline: Pipeline) {
     has_ended = count == 0
     if has_ended { lines.finish() }
     while not pipeline.drain(edit lines) {
-      invariant pipeline.handled == lines.texts()
+      invariant pipeline.handled == lines.texts() and pipeline.counts_every_line()
 
       flush(edit pipeline)
     }
@@ -62,7 +65,9 @@ fn filter_stream(edit input: Input, edit pipeline: Pipeline) {
 
 // Returns the exit code.
 fn run(edit input: Input, edit pipeline: Pipeline) -> u8 {
-  proved require pipeline.handled == []
+  proved require pipeline.is_new()
+  claim pipeline.counts_every_line()
+  claim (result == 0) == (filter_stream returned _ and pipeline.counts.rejected == 0)
 
   filter_stream(edit input, edit pipeline) catch e {
     return match e {
@@ -80,6 +85,19 @@ fn summary(counts: Counts) -> Text {
 }
 
 fn main() -> u8 {
+  // The pipeline gets the command line's settings, and the summary gives its final counts.
+  claim before Pipeline.new(settings) {
+    any cli.read<Options>(_, _, _, _, _) returned options {
+      any Options.settings(given) returned made {
+        identical(given, options) and identical(made, settings)
+      }
+    }
+  }
+
+  claim before summary(counts) {
+    any run(_, finished) returned _ { counts == finished.counts }
+  }
+
   options = cli.read<Options>("gravfilter") catch e { return cli.report(e) }
   settings = options.settings() catch e { return cli.report(e) }
   var input = Input.open(options.file?.path()) catch e { return io.report(2, "gravfilter: {e}") }

@@ -50,6 +50,16 @@ pub fn gap_limit_ms(length: Length, rate: Rate, asked_ms: Int?) -> Size {
 }
 
 pub fn Options.settings(self) -> Settings {
+  claim if succeeds {
+    result.length == @length and identical(result.gain, @cross_coupling)
+  }
+
+  claim if succeeds { result.max_gap_ms * @rate.units <= @length * 1_000_000 }
+  claim if succeeds and @max_gap is some(gap) { result.max_gap_ms == gap.ms() }
+  claim if @max_gap is none {
+    succeeds and (result.max_gap_ms + 1) * @rate.units > @length * 1_000_000
+  }
+
   max_gap_ms = gap_limit_ms(@length, @rate, @max_gap.map(gap => gap.ms())) catch problem {
     fail cli.invalid("gravfilter", problem.message)
   }

@@ -43,8 +43,41 @@ pub type Pipeline {
     value == @log[@log.size - @filter.seen.size + i].corrected
   }
 
+  // The counts are those of the records that were made, and of the gaps between them.
+  claim @counts.records == @log.size and @counts.rejected >= 0
+  claim @counts.invalid == @log.count(record => not record.is_valid)
+  claim @counts.gaps == gap_count(@timeline.times, @timeline.max_gap_ms)
+
+  // The settings never change.
+  claim every method { @has_settings_of(old self) }
+
+spec fn Pipeline.has_settings_of(self, earlier: Pipeline) -> Bool {
+  identical(@gain, earlier.gain)
+    and @timeline.window == earlier.timeline.window
+    and @timeline.max_gap_ms == earlier.timeline.max_gap_ms
+}
+
+spec fn gap_count(times: [Int], max_gap_ms: Int) -> Int {
+  if times.size < 2 { return 0 }
+  step_ms = times[times.size - 1] - times[times.size - 2]
+  gap_count(times[..times.size - 1], max_gap_ms) + if step_ms > max_gap_ms { 1 } else { 0 }
+}
+
+// Whether each line but the blank ones and the comments is counted as one record or one rejection.
+pub spec fn Pipeline.counts_every_line(self) -> Bool {
+  @counts.records + @counts.rejected
+    == @handled.count(line => line is not some(text) or not is_skipped(text))
+}
+
+pub spec fn Pipeline.is_new(self) -> Bool {
+  @handled == [] and @counts == Counts {} and @records.added == [] and @reports.added == []
+}
+
 pub fn Pipeline.new(settings: Settings) -> Pipeline {
-  claim result.handled == []
+  claim result.is_new()
+  claim result.timeline.window == settings.length
+    and result.timeline.max_gap_ms == settings.max_gap_ms
+    and identical(result.gain, settings.gain)
 
   Pipeline {
     gain: settings.gain,
@@ -60,15 +93,15 @@ pub fn Pipeline.new(settings: Settings) -> Pipeline {
 pub fn Pipeline.drain(edit self, edit lines: Lines) -> Bool {
   claim never allocates
   claim never frees
-  proved require @handled == lines.texts()
+  proved require @handled == lines.texts() and @counts_every_line()
 
   // Each line is handled once and in order, and none is left waiting.
-  claim @handled == lines.texts()
+  claim @handled == lines.texts() and @counts_every_line()
   claim if result { not lines.has_whole_line() }
   claim lines.arrived == old lines.arrived and lines.capacity() == (old lines).capacity()
 
   while min(@records.room(), @reports.room()) >= max_entry_bytes {
-    invariant @handled == lines.texts()
+    invariant @handled == lines.texts() and @counts_every_line() and @has_settings_of(old self)
 
     if not lines.next(line => @handle_line(line)) { return true }
   }
@@ -91,6 +124,7 @@ pub fn Pipeline.reject_unfinished_line(edit self) {
 fn Pipeline.handle_line(edit self, line: Line) {
   spec content = line.content()
   claim @handled == old @handled + [content]
+  claim if (old self).counts_every_line() { @counts_every_line() }
 
   // A line is skipped, reported, or else parsed and handled as one sample.
   claim if content is not some(bytes) {
@@ -186,6 +220,7 @@ pub spec fn Pipeline.has_only_rejected(self, earlier: Pipeline) -> Bool {
     @reports.added
   )
     and @counts.rejected == earlier.counts.rejected + 1
+    and @counts.records == earlier.counts.records
     and @timeline == earlier.timeline
     and @filter == earlier.filter
     and @records == earlier.records
