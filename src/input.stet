@@ -4,14 +4,31 @@
 import io
 import system { Disk, FsError }
 
-pub type Input = standard | file(file: io.File, offset: Size)
+type Source = standard | file(file: io.File, offset: Size)
+
+// `received` is every byte that has been read.
+pub type Input { source: Source, pub readonly received: ProofOnly<List<u8>> = proof_only([]) }
 
 pub fn Input.open(path: Path?) -> Input {
-  if path is some(named) { :file(io.open(named), 0) } else { :standard }
+  claim if succeeds { result.received == [] }
+
+  Input { source: if path is some(named) { :file(io.open(named), 0) } else { :standard } }
 }
 
 // Waits for some input, and returns its count of bytes, which is 0 at the end.
 pub fn Input.read(edit self, edit into: [u8]) -> Int {
+  claim if succeeds {
+    0 <= result <= into.size and @received == old @received + into[..result]
+  }
+
+  claim if fails { @received == old @received }
+
+  count = @source.read(edit into)
+  @received = proof_only(@received + into[..count])
+  count
+}
+
+fn Source.read(edit self, edit into: [u8]) -> Int {
   match edit self {
     :standard => read_standard_input(edit into)
     :file(file, offset) => {

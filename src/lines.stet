@@ -1,5 +1,7 @@
 // Splits a stream into lines, inside one buffer that never grows.
 
+part proofs/lines
+
 // A line is too long if it doesn't fit in the buffer along with its newline.
 pub type Line = text([u8]) | too_long
 
@@ -30,10 +32,12 @@ pub spec fn with_newlines(lines: [List<u8>]) -> [u8] { lines.flat_map(line => li
 
 pub spec fn Lines.capacity(self) -> Int { @bytes.size }
 
-// The text of each line that has been passed on, or none for one that was too long.
-pub spec fn Lines.texts(self) -> [List<u8>?] {
-  @passed.map(line => if line.size < @bytes.size { some(line) } else { none })
+// What's known of a line that's passed through a buffer: its text, or none if it's too long.
+pub spec fn text_of(line: [u8], capacity: Int) -> List<u8>? {
+  if line.size < capacity { some(line) } else { none }
 }
+
+pub spec fn Lines.texts(self) -> [List<u8>?] { @passed.map(line => text_of(line, @bytes.size)) }
 
 // The input that comes after the lines that have been passed on.
 pub spec fn Lines.rest(self) -> [u8] { @dropped + @bytes[@start..@end] }

@@ -5,7 +5,7 @@ import sockets
 import tasks
 import unix { Stderr }
 import ./input { Input }
-import ./lines { Lines }
+import ./lines { Lines, splits_at_newlines, text_of }
 import ./options { Options }
 import ./pipeline { Counts, Pipeline }
 
@@ -13,9 +13,25 @@ const input_bytes = 1 << 16
 
 type OutputLost { cause: io.Error }
 
+// Only records go to standard output, apart from `--help`.
+claim never uses Stdout except [filter_stream, cli.read, cli.report]
+
+// All that has been handed to standard error, whether or not it could be written.
+spec fn reported() -> [u8] { Stderr.write.calls.flat_map(call => call.args.bytes) }
+
 // Writes out all that's pending. If the disk has stalled this waits, and nothing more is read.
 fn flush(edit pipeline: Pipeline) {
   claim pipeline.handled == old pipeline.handled and pipeline.counts == old pipeline.counts
+  claim pipeline.records.added == old pipeline.records.added
+  claim pipeline.reports.added == old pipeline.reports.added
+  claim pipeline.reports.cleared == pipeline.reports.added
+  claim old pipeline.reports.cleared + reported() == pipeline.reports.added
+  claim fails == (io.write_stdout failed _)
+  claim if succeeds {
+    pipeline.records.cleared == pipeline.records.added
+      and io.printed() is some(printed)
+      and old pipeline.records.cleared + printed == pipeline.records.added
+  }
 
   if not pipeline.reports.pending().is_empty() {
     // A broken standard error mustn't stop the logging. The exit code still tells of a rejection.
@@ -33,18 +49,59 @@ fn flush(edit pipeline: Pipeline) {
   }
 }
 
+// The lines that a stream holds. A last line needs no newline, unless reading stopped early.
+spec fn lines_in(stream: [u8], is_whole: Bool) -> [List<u8>?] {
+  parts = stream.parts('\n')
+  texts = parts.map(line => text_of(line, 65_536))
+  if parts[parts.size - 1].size == 0 {
+    texts[..parts.size - 1]
+  } else if is_whole {
+    texts
+  } else {
+    texts[..parts.size - 1] + [none]
+  }
+}
+
 // Every record is written before the next wait for input, so a live stream is never held back.
 fn filter_stream(edit input: Input, edit pipeline: Pipeline) {
-  proved require pipeline.is_new()
+  proved require pipeline.is_new() and input.received == []
   claim pipeline.counts_every_line()
+
+  // Unless output is lost, every line that was read is handled, and every record is written.
+  claim if not fails OutputLost(_) {
+    pipeline.handled == lines_in(input.received, Input.read never failed)
+  }
+
+  claim if not fails OutputLost(_) { io.printed() == pipeline.records.added }
+  claim reported() == pipeline.reports.added
+
+  // It only stops at the end of the input, or when a read or a write of records fails.
+  claim if fails OutputLost(_) {
+    io.write_stdout failed _
+  } else {
+    Input.read failed _ or last Input.read returned 0
+  }
 
   var lines = Lines(input_bytes), has_ended = false
   while not has_ended {
     invariant pipeline.handled == lines.texts()
       and pipeline.counts_every_line()
       and not lines.has_whole_line()
+    invariant lines.capacity() == input_bytes and Input.read never failed
+    invariant if has_ended {
+      pipeline.handled == lines_in(input.received, true)
+    } else {
+      lines.arrived == input.received
+    }
+
+    invariant io.printed() == pipeline.records.added
+      and pipeline.records.cleared == pipeline.records.added
+    invariant reported() == pipeline.reports.added
+      and pipeline.reports.cleared == pipeline.reports.added
+    invariant if has_ended { last Input.read returned 0 }
 
     count = lines.refill((edit space) => input.read(edit space)) catch e {
+      proof splits_at_newlines(lines)
       if lines.is_in_line() { pipeline.reject_unfinished_line() }
       flush(edit pipeline)
       if e.reason is :canceled { return }
@@ -52,20 +109,26 @@ fn filter_stream(edit input: Input, edit pipeline: Pipeline) {
     }
 
     has_ended = count == 0
+    spec unfinished = lines
     if has_ended { lines.finish() }
+    spec whole = lines.arrived
     while not pipeline.drain(edit lines) {
       invariant pipeline.handled == lines.texts() and pipeline.counts_every_line()
+      invariant lines.capacity() == input_bytes and lines.arrived == whole
+      invariant io.printed() == pipeline.records.cleared and reported() == pipeline.reports.cleared
 
       flush(edit pipeline)
     }
 
     flush(edit pipeline)
+    proof splits_at_newlines(lines)
+    proof splits_at_newlines(unfinished)
   }
 }
 
 // Returns the exit code.
 fn run(edit input: Input, edit pipeline: Pipeline) -> u8 {
-  proved require pipeline.is_new()
+  proved require pipeline.is_new() and input.received == []
   claim pipeline.counts_every_line()
   claim (result == 0) == (filter_stream returned _ and pipeline.counts.rejected == 0)
 

@@ -51,6 +51,10 @@ pub type Pipeline {
   // The settings never change.
   claim every method { @has_settings_of(old self) }
 
+  // Text that's waiting to be written is only dropped when the caller says so.
+  claim every method except [clear_records] { @records.cleared == old @records.cleared }
+  claim every method except [clear_reports] { @reports.cleared == old @reports.cleared }
+
 spec fn Pipeline.has_settings_of(self, earlier: Pipeline) -> Bool {
   identical(@gain, earlier.gain)
     and @timeline.window == earlier.timeline.window
