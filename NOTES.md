@@ -10,6 +10,9 @@
 3. **Is a sample's predecessor the last line, or the last accepted sample?** The last accepted
    sample, or else the log could go back in time. So after one timestamp that's wrongly far in the
    future, every sample is rejected, and reported, until the clock passes it.
+4. **Should a stalled standard error hold up the log?** Today it does: if a rejection's report can't
+   be written yet, as on a paused terminal or a pipe that nobody reads, the program waits, just as
+   for a stalled disk. To carry on in fixed memory, it would have to drop reports, against rule 3.
 
 ## Rules that must always hold
 1. Every accepted sample gets exactly one record, valid or not.
@@ -30,7 +33,7 @@
   neighbors.
 - A last line needs no newline. A line of 64 KiB or more is rejected.
 - A rejection's line number counts every line, including comments and blank ones.
-- If standard error can't be written, the records still are.
+- If a write to standard error fails, the records are still written.
 - When a signal or a read error stops the input partway through a line, that line is rejected.
 - After a signal, the program waits as long as it takes to write the records that it owes. A second
   Ctrl-C ends it at once, without them.
