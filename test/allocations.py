@@ -1,0 +1,105 @@
+#!/usr/bin/env python3
+"""Counts the allocator calls of the built program, $PROGRAM, on a short stream and a long one.
+
+They have to be the same, so that even one allocation for each read, write or report is noticed,
+whether or not it's freed again. The counts come from valgrind's callgrind.
+"""
+import collections
+import contextlib
+import os
+import re
+import shutil
+import subprocess
+import sys
+import time
+from subprocess import DEVNULL, PIPE
+
+# The ways into Stet's allocator, from the program with its libraries, and from the runtime itself.
+# The allocator's inner functions are left out, since a timer runs some of them.
+PROGRAM_CALLS = r"rt\.caller_of_here_(allocate|free|reserve|add_room|append_zeros)"
+ALL_CALLS = PROGRAM_CALLS + r"|jump\.own\."
+CALLGRIND = ["valgrind", "--tool=callgrind", "--compress-strings=no", "--callgrind-out-file=calls"]
+COMMAND = [*CALLGRIND, "--log-file=valgrind.log", os.environ["PROGRAM"], "-n", "2", "-r", "1"]
+RECORDS_PER_BURST = 3
+
+
+def burst(number):
+    """Returns a comment, three samples, and three lines to reject. A gap follows each burst."""
+    start = 1_000_000 + 10_000 * number
+    samples = [f"{start + ms},980000.125,90.5,10,45,0.5,-1e-2\n" for ms in (0, 1000, 2000, 2000)]
+    return "# burst\nnoise\n" + f"{start},1,999,0,0,0,0\n" + "".join(samples)
+
+
+def allocator_calls(process, bursts, names):
+    assert process.wait(timeout=120) == 1
+    with open("errors") as errors:
+        summary = errors.readlines()[-1]
+    records = RECORDS_PER_BURST * bursts
+    assert f" records={records} gaps={bursts - 1} " in summary, summary
+
+    counts = collections.Counter()
+    with open("calls") as calls:
+        for line in calls:
+            if line.startswith("cfn="):
+                callee = line[4:].strip()
+            elif line.startswith("calls=") and re.match(names, callee):
+                counts[callee] += int(line[6:].split()[0])
+
+    # Starting up does both, so if either is missing the names above are out of date.
+    assert all(any(word in name for name in counts) for word in ("allocate", "free")), counts
+    return counts
+
+
+def start(*arguments, **streams):
+    with open("errors", "w") as errors:
+        return subprocess.Popen([*COMMAND, *arguments], stderr=errors, text=True, **streams)
+
+
+def replay(bursts):
+    """Reads a file, with lines that are too long, and writes to a disk that keeps stalling."""
+    with open("line.csv", "w") as file:
+        for number in range(bursts):
+            file.write(burst(number) + ("9" * 70_000 + "\n" if number % 1000 == 0 else ""))
+
+    process = start("line.csv", stdin=DEVNULL, stdout=PIPE)
+    while process.stdout.read(150_000):
+        time.sleep(0.1)
+
+    # The runtime allocates when a read misses the system's cache, which a test can't rule out.
+    return allocator_calls(process, bursts, PROGRAM_CALLS)
+
+
+def feed(process, meter, bursts):
+    """Waits for each burst's records before it sends the next, so each has its own read."""
+    with meter:
+        for number in range(bursts):
+            meter.write(burst(number))
+            meter.flush()
+            assert all(process.stdout.readline() for _ in range(RECORDS_PER_BURST))
+            if number == 0:
+                time.sleep(1)  # The runtime allocates at its first wait, so make sure of one.
+    return allocator_calls(process, bursts, ALL_CALLS)
+
+
+def standard_input(bursts):
+    process = start(stdin=PIPE, stdout=PIPE)
+    return feed(process, process.stdin, bursts)
+
+
+def named_pipe(bursts):
+    with contextlib.suppress(FileExistsError):
+        os.mkfifo("meter")
+    process = start("meter", stdin=DEVNULL, stdout=PIPE)
+    return feed(process, open("meter", "w"), bursts)
+
+
+if not shutil.which("valgrind"):
+    with open(os.environ["SKIP_FILE"], "w") as reason:
+        reason.write("valgrind isn't installed")
+    sys.exit(0)
+
+# Both summaries of a pair have numbers of the same lengths, so they take the same memory to format.
+PAIRS = [(replay, 11_000, 33_000), (standard_input, 500, 999), (named_pipe, 500, 999)]
+for run, few, many in PAIRS:
+    short, long = run(few), run(many)
+    assert short == long, (run.__name__, short, long)
