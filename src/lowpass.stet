@@ -150,10 +150,7 @@ pub fn LowPass.push(edit self, value: Gravity) -> Gravity {
   spec all = @seen + [value]
   var output = value
   for at, edit stage in @stages {
-    invariant @stages.size == stage_count
-    invariant every i in 0..stage_count { @stages[i].slots.size == stage_width(@length, i) }
-    invariant every i in 0..at { @stages[i].seen == after_stages(all, @length, i) }
-    invariant every i in at..stage_count { @stages[i].seen == after_stages(earlier, @length, i) }
+    // Each stage's input is what it had before, with one more value.
     invariant after_stages(all, @length, at) == after_stages(earlier, @length, at) + [output]
 
     output = stage.push(output)

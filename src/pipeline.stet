@@ -220,9 +220,8 @@ fn Pipeline.handle_sample(edit self, sample: Sample) {
 
 // Whether one report with the latest line's number was added, and the rest is as it was.
 pub spec fn Pipeline.has_only_rejected(self, earlier: Pipeline) -> Bool {
-  (earlier.reports.added + "gravfilter: rejected line {@line_number}: ").is_prefix_of(
-    @reports.added
-  )
+  beginning = earlier.reports.added + "gravfilter: rejected line {@line_number}: "
+  beginning.is_prefix_of(@reports.added)
     and @counts.rejected == earlier.counts.rejected + 1
     and @counts.records == earlier.counts.records
     and @timeline == earlier.timeline

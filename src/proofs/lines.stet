@@ -9,7 +9,6 @@ proof fn parts_of_lines(lines: [List<u8>], rest: [u8]) {
   if lines.size > 0 {
     after = with_newlines(lines[1..]) + rest
     prove with_newlines(lines) + rest == lines[0] + ['\n'] + after
-    prove (lines[0] + ['\n'] + after).find_or_end('\n') == lines[0].size
     parts_of_lines(lines[1..], rest)
   }
 }

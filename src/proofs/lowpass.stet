@@ -4,9 +4,6 @@ part of lowpass
 proof fn mean_is_within(values: [Int], width: Int, low: Int, high: Int) {
   require values.size > 0, width > 0, ends_within(values, width, low, high)
   claim low <= latest_mean(values, width) <= high
-
-  count = min(width, values.size)
-  sum_bounds(values[values.size - count..], value => value, low, high)
 }
 
 // A moving average shortens the run of values that are known to be in range by its width, less one.
