@@ -29,3 +29,10 @@ if [ -e /dev/full ]; then
   test "$code" = 3
   grep -q 'output was lost.*full' err
 fi
+
+# Records aren't added to the file that's being replayed.
+cp line.csv raw.csv
+code=0
+"$PROGRAM" -n 2 -r 1 raw.csv >> raw.csv 2> err || code=$?
+diff line.csv raw.csv
+test "$code" = 2
