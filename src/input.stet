@@ -2,7 +2,7 @@
 // since `io.Reader` has a buffer that grows, and `File.read_at` holds back a pipe's samples until
 // it can fill the caller's.
 import io
-import system { Disk, FsError }
+import system { Disk, FsError, Stat }
 
 type Source = standard | file(file: io.File, offset: Size)
 
@@ -13,6 +13,24 @@ pub fn Input.open(path: Path?) -> Input {
   claim if succeeds { result.received == [] }
 
   Input { source: if path is some(named) { :file(io.open(named), 0) } else { :standard } }
+}
+
+// Whether standard output or standard error goes to the file that's being read. That would damage
+// it, and each report that was read back would cause another. A terminal or a socket may be both.
+pub fn Input.is_an_output(self) -> Bool {
+  // `Stdin.stat_file` won't do, since it doesn't describe a file that's been partly read.
+  found = if @source is :file(file, _) { some(file.stat()) } else { stat_stream("/dev/stdin") }
+  input = found else return false
+  input.kind is :file and (leads_to("/dev/stdout", input) or leads_to("/dev/stderr", input))
+}
+
+fn leads_to(stream: Path, file: Stat) -> Bool {
+  stat_stream(stream) is some(stat) and stat.is_same_file(file)
+}
+
+// Not every system can say where a stream leads, and that's no reason to refuse a run.
+fn stat_stream(stream: Path) -> Stat? {
+  io.stat(stream) catch _ { none }
 }
 
 // Waits for some input, and returns its count of bytes, which is 0 at the end.

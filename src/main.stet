@@ -164,6 +164,14 @@ fn main() -> u8 {
   options = cli.read<Options>("gravfilter") catch e { return cli.report(e) }
   settings = options.settings() catch e { return cli.report(e) }
   var input = Input.open(options.file?.path()) catch e { return io.report(2, "gravfilter: {e}") }
+  is_an_output = input.is_an_output() catch e { return io.report(2, "gravfilter: {e}") }
+  if is_an_output {
+    return io.report(
+      2,
+      "gravfilter: the input file is also where the records or the reports would go",
+    )
+  }
+
   var pipeline = Pipeline(settings)
 
   // A live run usually ends by a signal, and still owes its last records and its summary.

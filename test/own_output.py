@@ -5,7 +5,7 @@ import os
 import resource
 import socket
 import subprocess
-from subprocess import DEVNULL
+from subprocess import DEVNULL, PIPE
 
 COMMAND = [os.environ["PROGRAM"], "-n", "1", "-r", "1"]
 SAMPLES = b"0,5,0,0,0,0,0\nnoise\n"
@@ -50,6 +50,15 @@ def check(arguments, records_to, reports_to):
     assert exit_code == (2 if is_refused else 1), case
 
 
+def standard_input_is_known_however_it_was_opened():
+    """A script may have read a header already, or opened the file for writing too."""
+    for mode, offset in [("rb", 1), ("r+b", 0)]:
+        with open("line.csv", mode, buffering=0) as line, open("line.csv", "a") as out:
+            line.seek(offset)
+            run = subprocess.run(COMMAND, stdin=line, stdout=out, stderr=PIPE, timeout=30)
+        assert (run.returncode, run.stderr) == (2, REFUSAL), (mode, offset)
+
+
 def a_stream_can_be_both_input_and_output():
     """What's written to a socket or a terminal isn't read back from it."""
     meter, line = socket.socketpair()
@@ -70,4 +79,5 @@ INPUTS = [["line.csv"], ["./line.csv"], ["soft.csv"], ["hard.csv"], [], ["-"], [
 for case in itertools.product(INPUTS, ["log.csv", "line.csv"], ["errors", "line.csv"]):
     check(*case)
 
+standard_input_is_known_however_it_was_opened()
 a_stream_can_be_both_input_and_output()
