@@ -41,6 +41,14 @@ test "the gain and the longest gap can be set" with scenarios {
   })
 }
 
+test "an unbroken stream has no gaps, though its timestamps are rounded" with scenarios {
+  with_tool(() => {
+    input = [0, 333, 667, 1000, 1333, 1667].map(time => "{time},5,0,0,0,0,0\n").join("")
+    expect run_command("-n 1 -r 3", input: input).stderr
+      == "gravfilter: records=6 gaps=0 invalid=1 rejected=0\n"
+  })
+}
+
 test "a line that's too long is rejected, and the stream goes on" with scenarios {
   with_tool(() => {
     expect run_command("-n 2 -r 1", input: "{"9".repeat(input_bytes)}\n{survey_line}")
