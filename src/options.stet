@@ -33,10 +33,16 @@ pub table BadGap | message: LogLine {
   too_long       | "--max-gap is longer than the filter, which lasts --length / --rate seconds"
 }
 
+// Whether samples that come on time can be this far apart, once their timestamps are rounded.
+spec fn is_on_time(step_ms: Int, rate: Rate) -> Bool { (step_ms - 1) * rate.units < 1_000_000 }
+
 // Returns the longest time between two samples that isn't a gap.
 pub fn gap_limit_ms(length: Length, rate: Rate, asked_ms: Int?) -> Size {
   // No setting lets a gap longer than the filter pass. A rate's units are mHz.
   claim if succeeds { result * rate.units <= length * 1_000_000 }
+
+  // No setting makes a gap of samples that come on time.
+  claim if succeeds { not is_on_time(result + 1, rate) }
 
   // Without a setting, every gap up to the filter's length is tolerated.
   claim if asked_ms is none { succeeds and (result + 1) * rate.units > length * 1_000_000 }
@@ -55,6 +61,7 @@ pub fn Options.settings(self) -> Settings {
   }
 
   claim if succeeds { result.max_gap_ms * @rate.units <= @length * 1_000_000 }
+  claim if succeeds { not is_on_time(result.max_gap_ms + 1, @rate) }
   claim if succeeds and @max_gap is some(gap) { result.max_gap_ms == gap.ms() }
   claim if @max_gap is none {
     succeeds and (result.max_gap_ms + 1) * @rate.units > @length * 1_000_000
