@@ -28,6 +28,8 @@
 ## Other rules
 - The stream's first filter length of records is invalid too, but the start isn't counted as a gap.
 - A gap is the whole time between two accepted samples. One exactly as long as the limit is tolerated.
+- Samples that come on time never make a gap. So a filter of one sample has its length rounded up to
+  a whole millisecond, and at 3 Hz it tolerates 334 ms.
 - A gap inside an invalid window starts a whole new window.
 - A tolerated gap isn't filled in or counted. The filter takes the samples on its two sides as
   neighbors.

@@ -34,12 +34,18 @@ pub table BadGap | message: LogLine {
 }
 
 // Whether samples that come on time can be this far apart, once their timestamps are rounded.
+// A rate's units are mHz.
 spec fn is_on_time(step_ms: Int, rate: Rate) -> Bool { (step_ms - 1) * rate.units < 1_000_000 }
+
+// Whether this step between two samples is a gap that's longer than the filter.
+spec fn outlasts_filter(step_ms: Int, length: Length, rate: Rate) -> Bool {
+  step_ms * rate.units > length * 1_000_000 and not is_on_time(step_ms, rate)
+}
 
 // Returns the longest time between two samples that isn't a gap.
 pub fn gap_limit_ms(length: Length, rate: Rate, asked_ms: Int?) -> Size {
-  // No setting lets a gap longer than the filter pass. A rate's units are mHz.
-  claim if succeeds { result * rate.units <= length * 1_000_000 }
+  // No setting lets a gap longer than the filter pass.
+  claim if succeeds { not outlasts_filter(result, length, rate) }
 
   // No setting makes a gap of samples that come on time.
   claim if succeeds { not is_on_time(result + 1, rate) }
@@ -48,10 +54,12 @@ pub fn gap_limit_ms(length: Length, rate: Rate, asked_ms: Int?) -> Size {
   claim if asked_ms is none { succeeds and (result + 1) * rate.units > length * 1_000_000 }
   claim if succeeds and asked_ms is some(ms) { result == ms }
 
-  filter_ms = length * 1_000_000 / rate.units
-  limit_ms = asked_ms else return filter_ms
-  if limit_ms > filter_ms { fail BadGap.too_long }
-  if limit_ms < Int(1_000_000).ceil_div(rate.units) { fail BadGap.too_short }
+  // A filter of one sample can be up to a millisecond shorter than a step between timestamps.
+  shortest_ms = Int(1_000_000).ceil_div(rate.units)
+  longest_ms = max(length * 1_000_000 / rate.units, shortest_ms)
+  limit_ms = asked_ms else return longest_ms
+  if limit_ms > longest_ms { fail BadGap.too_long }
+  if limit_ms < shortest_ms { fail BadGap.too_short }
   limit_ms
 }
 
@@ -60,7 +68,7 @@ pub fn Options.settings(self) -> Settings {
     result.length == @length and identical(result.gain, @cross_coupling)
   }
 
-  claim if succeeds { result.max_gap_ms * @rate.units <= @length * 1_000_000 }
+  claim if succeeds { not outlasts_filter(result.max_gap_ms, @length, @rate) }
   claim if succeeds { not is_on_time(result.max_gap_ms + 1, @rate) }
   claim if succeeds and @max_gap is some(gap) { result.max_gap_ms == gap.ms() }
   claim if @max_gap is none {
@@ -82,4 +90,6 @@ test "the limit is the filter's length in time, unless a shorter one is set" {
   expect gap_limit_ms(10, 3, 3334) fails :too_long
   expect gap_limit_ms(10, 3, 334) == 334
   expect gap_limit_ms(10, 3, 333) fails :too_short
+  expect gap_limit_ms(1, 3, each(none, 334)) == 334
+  expect gap_limit_ms(1, 3, 335) fails :too_long
 }
