@@ -49,6 +49,12 @@ test "an unbroken stream has no gaps, though its timestamps are rounded" with sc
   })
 }
 
+test "a byte-order mark doesn't cost a file its first sample" with scenarios {
+  with_tool(() => {
+    expect run_command("-n 2 -r 1", input: "\u{feff}{survey_line}").stdout == filtered_line
+  })
+}
+
 test "a line that's too long is rejected, and the stream goes on" with scenarios {
   with_tool(() => {
     expect run_command("-n 2 -r 1", input: "{"9".repeat(input_bytes)}\n{survey_line}")
