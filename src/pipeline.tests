@@ -54,6 +54,29 @@ test "a stream with a comment, two rejections and a gap" {
   }
 }
 
+type Content = sample(time_ms: u8, reading: u8) | comment | blank | garbage
+
+// Any line may be the first of a file, since files can be joined by `cat`.
+data SavedLine { content: Content, has_byte_order_mark: Bool, has_carriage_return: Bool }
+
+test "the results don't depend on how an editor saved the text" (lines: List<SavedLine>) {
+  var plain = "", saved = ""
+  for line in lines {
+    text = match line.content {
+      :sample(time_ms, reading) => "{time_ms},{reading},90,10,60,0.5,0.25"
+      :comment => "# line 7"
+      :blank => ""
+      :garbage => "noise"
+    }
+
+    plain.add("{text}\n")
+    if line.has_byte_order_mark { saved.add("\u{feff}") }
+    saved.add(if line.has_carriage_return { "{text}\r\n" } else { "{text}\n" })
+  }
+
+  expect run(two_samples, saved) == run(two_samples, plain)
+}
+
 test "nothing is lost when the records or the reports fill their buffer" {
   copies = each(1, 2)
   times = List.filled_by(3000, i => 1_700_000_000_000 + i)
