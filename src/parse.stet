@@ -13,16 +13,23 @@ pub table BadLine | message: Str {
   vertical        | "the vertical acceleration isn't a number from -100 to 100"
 }
 
+const byte_order_mark = "\u{feff}"
+
+// Some programs begin a file with this mark. Files can be joined, so any line may have it.
+fn without_mark(line: [u8]) -> [u8] { line.strip_prefix(byte_order_mark) else line }
+
 // Blank lines and comments aren't samples, so they're neither accepted nor rejected.
 pub spec fn is_skipped(line: [u8]) -> Bool {
-  first = line.find_where(byte => not byte.is_space()) else return true
-  line[first] == '#'
+  has_mark = line.size >= 3 and line[0] == 0xef and line[1] == 0xbb and line[2] == 0xbf
+  text = if has_mark { line[3..] } else { line }
+  first = text.find_where(byte => not byte.is_space()) else return true
+  text[first] == '#'
 }
 
 pub fn is_blank_or_comment(line: [u8]) -> Bool {
   claim result == is_skipped(line)
 
-  text = line.trim_start()
+  text = without_mark(line).trim_start()
   text.is_empty() or text[0] == '#'
 }
 
@@ -30,7 +37,7 @@ pub fn parse_sample(line: [u8]) -> Sample {
   claim never allocates
   claim never frees
 
-  var fields = Fields { rest: line }
+  var fields = Fields { rest: without_mark(line) }
   sample = Sample {
     time_ms: fields.next().to_int() else fail BadLine.time,
     reading: Reading.of(fields.number(:reading)) else fail BadLine.reading,
