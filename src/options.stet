@@ -52,7 +52,12 @@ pub fn gap_limit_ms(length: Length, rate: Rate, asked_ms: Int?) -> Size {
 
   // Without a setting, every gap up to the filter's length is tolerated.
   claim if asked_ms is none { succeeds and (result + 1) * rate.units > length * 1_000_000 }
+
+  // A setting is used as it's given, and is only refused if it would break the first two rules.
   claim if succeeds and asked_ms is some(ms) { result == ms }
+  claim if fails {
+    asked_ms is some(ms) and (outlasts_filter(ms, length, rate) or is_on_time(ms + 1, rate))
+  }
 
   // A filter of one sample can be up to a millisecond shorter than a step between timestamps.
   shortest_ms = Int(1_000_000).ceil_div(rate.units)
