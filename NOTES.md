@@ -13,6 +13,18 @@
 4. **Should a stalled standard error hold up the log?** Today it does: if a rejection's report can't
    be written yet, as on a paused terminal or a pipe that nobody reads, the program waits, just as
    for a stalled disk. To carry on in fixed memory, it would have to drop reports, against rule 3.
+5. **Should a last line with no newline be rejected?** Today it's accepted, as hand-made files need.
+   But if a file is cut short, or the feeding program dies, a last field of `12.5` can be read as `1`,
+   and give a wrong record that's flagged valid, with exit code 0. Rejecting such lines would be safer.
+6. **Should a signal first read what's waiting in the pipe?** Today it doesn't. After a stall that
+   can be a full pipe, about 1,000 samples, which get no record and aren't in the summary. Reading on
+   would need a rule for when to stop, since the meter may still be sending.
+7. **Should the timestamps be checked against `--rate`?** Today it's trusted. If it's too low, the
+   filter is shorter in time than it seems, and a gap that's longer than it can go unflagged.
+8. **Does any meter end its lines with CR alone?** Today such a stream is one long line. It's only
+   reported at its end, and not at all if it starts with `#` and is under 64 KiB.
+9. **Should a run repair a log that ends in half a record?** A full disk can leave one, with exit
+   code 3. Today the next run's first record is appended to that same line.
 
 ## Rules that must always hold
 1. Every accepted sample gets exactly one record, valid or not.
