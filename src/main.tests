@@ -1,7 +1,7 @@
 // These tests run the real main on a simulated machine.
 import system { Disk, FakeDisk, FakeLog, FakeStdin, FakeStdout }
 import unix { FakeStderr, SignalKind }
-import server/scenarios { CommandResult, becomes_true, run_command, start_command }
+import server/scenarios { CommandResult, becomes_true, run_command, start_command, write_file }
 import ./pipeline { Settings }
 
 const survey_line = "0,100,0,0,0,0,0\n1000,200,0,0,0,2,3\n2000,300,90,10,60,0,0"
@@ -64,6 +64,44 @@ test "a line that's too long is rejected, and the stream goes on" with scenarios
         stderr: "gravfilter: rejected line 1: it's too long\n"
           + "gravfilter: records=3 gaps=0 invalid=2 rejected=1\n",
       }
+  })
+}
+
+test "a file that's cut inside its last number gives no record for that line" with scenarios {
+  cut_file = "0,980100,0,0,0,2,12.5\n1000,980100,0,0,0,2,12.5\n2000,980100,0,0,0,2,1"
+  with_tool(() => {
+    write_file("line.csv", cut_file)
+    expect run_command("-n 1 -r 1 --cross-coupling 10 line.csv") == CommandResult {
+      exit_code: 1,
+      stdout: "0,979850.000,979850.000,invalid\n1000,979850.000,979850.000,valid\n",
+      stderr: "gravfilter: rejected line 3: it has no newline at its end\n"
+        + "gravfilter: records=2 gaps=0 invalid=1 rejected=1\n",
+    }
+  })
+}
+
+test "a last line that's cut between its CR and its LF makes no gap" with scenarios {
+  input = "0,100,0,0,0,0,0\r\n1000,102,0,0,0,0,0\r\n2000,104,0,0,0,0,0\r\n9000,106,0,0,0,0,0\r"
+  with_tool(() => {
+    expect run_command("-n 2 -r 1", input: input) == CommandResult {
+      exit_code: 1,
+      stdout: "0,100.000,100.000,invalid\n1000,102.000,101.000,invalid\n"
+        + "2000,104.000,103.000,valid\n",
+      stderr: "gravfilter: rejected line 4: it has no newline at its end\n"
+        + "gravfilter: records=3 gaps=0 invalid=2 rejected=1\n",
+    }
+  })
+}
+
+test "whatever follows the last newline is rejected, even if it's no sample" with scenarios {
+  tail = each("# end of li", " \t", "\r", "\u{feff}", "9".repeat(input_bytes))
+  with_tool(() => {
+    expect run_command("-n 1 -r 1", input: "0,7,0,0,0,0,0\n{tail}") == CommandResult {
+      exit_code: 1,
+      stdout: "0,7.000,7.000,invalid\n",
+      stderr: "gravfilter: rejected line 2: it has no newline at its end\n"
+        + "gravfilter: records=1 gaps=0 invalid=1 rejected=1\n",
+    }
   })
 }
 
