@@ -49,17 +49,11 @@ fn flush(edit pipeline: Pipeline) {
   }
 }
 
-// The lines that a stream holds. A last line needs no newline, unless reading stopped early.
-spec fn lines_in(stream: [u8], is_whole: Bool) -> [List<u8>?] {
+// The lines that a stream holds. A line only has a text if its newline has arrived.
+spec fn lines_in(stream: [u8]) -> [List<u8>?] {
   parts = stream.parts('\n')
-  texts = parts.map(line => text_of(line, 65_536))
-  if parts[parts.size - 1].size == 0 {
-    texts[..parts.size - 1]
-  } else if is_whole {
-    texts
-  } else {
-    texts[..parts.size - 1] + [none]
-  }
+  whole = parts[..parts.size - 1].map(line => text_of(line, 65_536))
+  if parts[parts.size - 1].size == 0 { whole } else { whole + [none] }
 }
 
 // Every record is written before the next wait for input, so a live stream is never held back.
@@ -67,11 +61,11 @@ fn filter_stream(edit input: Input, edit pipeline: Pipeline) {
   proved require pipeline.is_new() and input.received == []
   claim pipeline.counts_every_line()
 
-  // Unless output is lost, every line that was read is handled, and every record is written.
-  claim if not fails OutputLost(_) {
-    pipeline.handled == lines_in(input.received, Input.read never failed)
-  }
+  // However the run ends, no line is taken for a sample, or skipped, unless it arrived whole.
+  claim pipeline.handled.is_prefix_of(lines_in(input.received))
 
+  // Unless output is lost, every line that was read is handled, and every record is written.
+  claim if not fails OutputLost(_) { pipeline.handled == lines_in(input.received) }
   claim if not fails OutputLost(_) { io.printed() == pipeline.records.added }
   claim reported() == pipeline.reports.added
 
@@ -89,7 +83,7 @@ fn filter_stream(edit input: Input, edit pipeline: Pipeline) {
       and not lines.has_whole_line()
     invariant lines.capacity() == input_bytes and Input.read never failed
     invariant if has_ended {
-      pipeline.handled == lines_in(input.received, true)
+      pipeline.handled == lines_in(input.received)
     } else {
       lines.arrived == input.received
     }

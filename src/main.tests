@@ -217,6 +217,36 @@ test "a read error at any byte keeps the whole lines, and rejects the line that 
   expect Log.lines.size == 1 and Log.lines[0].contains("standard input")
 }
 
+test "input that ends at any byte gives what its whole lines give, and one report for the rest"
+    with scenarios {
+  // Each line has the record that it should give.
+  lines = [
+    ("# head\n", ""),
+    ("0,7,0,0,0,2,1.5\r\n", "0,4.000,4.000,invalid\n"),
+    (" \n", ""),
+    ("1000,9,0,0,0,1,-2\n", "1000,11.000,11.000,valid\n"),
+  ]
+
+  stream = lines.map(line => line.0).join("")
+  arrived = stream[..each(0..=stream.size)]
+  whole = arrived.count("\n")
+  records = lines[..whole].map(line => line.1).join("")
+  rejected = if arrived == "" or arrived.ends_with("\n") { 0 } else { 1 }
+  report = "gravfilter: rejected line {whole + 1}: it has no newline at its end\n"
+  counts = "records={records.count("\n")} gaps=0 invalid={records.count("invalid")}"
+  expected = CommandResult {
+    exit_code: rejected,
+    stdout: records,
+    stderr: "{report.repeat(rejected)}gravfilter: {counts} rejected={rejected}\n",
+  }
+
+  with_tool(() => {
+    write_file("line.csv", arrived)
+    expect run_command("-n 1 -r 1 line.csv") == expected
+    expect run_command("-n 1 -r 1", input: arrived) == expected
+  })
+}
+
 test "a read that fails or times out is never taken for the end of a file"
     with Fs, Disk, FileInfo, FileControl = FakeDisk.new(), Log = FakeLog.new() {
   Fs.files["line.csv"] = copy survey_line.bytes
