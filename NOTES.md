@@ -1,9 +1,6 @@
 # Notes
 
 ## Open questions about the spec
-5. **Should a last line with no newline be rejected?** Today it's accepted, as hand-made files need.
-   But if a file is cut short, or the feeding program dies, a last field of `12.5` can be read as `1`,
-   and give a wrong record that's flagged valid, with exit code 0. Rejecting such lines would be safer.
 7. **Should the timestamps be checked against `--rate`?** Today it's trusted. If it's too low, the
    filter is shorter in time than it seems, and a gap that's longer than it can go unflagged.
 8. **Does any meter end its lines with CR alone?** Today such a stream is one long line. It's only
@@ -19,6 +16,7 @@
 5. Memory is set aside at startup. Handling a sample never allocates or frees, and a stalled disk
    makes the program wait, and not grow or drop samples.
 6. The filter doesn't drift, however long the cruise: steady gravity comes out unchanged.
+7. No record ever comes from a line that didn't arrive whole, wherever the input is cut.
 
 ## Other rules
 - The cross-coupling correction is minus a gain times the product of the two accelerations. The
@@ -36,7 +34,7 @@
 - A gap inside an invalid window starts a whole new window.
 - A tolerated gap isn't filled in or counted. The filter takes the samples on its two sides as
   neighbors.
-- A last line needs no newline. A line of 64 KiB or more is rejected.
+- A line of 64 KiB or more is rejected. If it also has no newline, the report gives that reason.
 - A rejection's line number counts every line, including comments and blank ones.
 - If a write to standard error fails, the records are still written.
 - When a signal or a read error stops the input partway through a line, that line is rejected.

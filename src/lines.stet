@@ -96,16 +96,3 @@ pub fn Lines.next(edit self, handle: fn(Line)) -> Bool {
   handle(if was_overlong { :too_long } else { :text(@bytes[from..from + size]) })
   true
 }
-
-// Ends the last line, if the input didn't.
-pub fn Lines.finish(edit self) {
-  proved require not @has_whole_line()
-  claim @passed == old @passed and @capacity() == old @capacity()
-  claim @arrived == if (old self).rest().size > 0 { old @arrived + ['\n'] } else { old @arrived }
-
-  if not @is_in_line() { return }
-  _ = @refill((edit space) => {
-    space[0] = '\n'
-    1
-  })
-}

@@ -24,15 +24,18 @@ fn split(input: [u8], capacity: Small, piece: Small) -> List<Text> {
     })
 
     at += count
-    if count == 0 { lines.finish() }
     while lines.next(line => found.push(shown(line))) {}
-    if count == 0 { return found }
+    if count == 0 {
+      if lines.is_in_line() { found.push("unfinished") }
+      return found
+    }
   }
 }
 
-expect split("ab\n\ncd", 4, 3) == ["ab", "", "cd"]
+expect split("ab\n\ncd", 4, 3) == ["ab", "", "unfinished"]
 expect split("abc\nabcd\nabcdefghijk\na\n", 4, 9) == ["abc", "too long", "too long", "a"]
-expect split("abcd", 4, 1) == ["too long"]
+expect split("abcd\n", 4, 1) == ["too long"]
+expect split("abcd", 4, 1) == ["unfinished"]
 
 test "the lines don't depend on how the input arrives" (
   symbols: List<Symbol>,
@@ -40,9 +43,10 @@ test "the lines don't depend on how the input arrives" (
   piece: Small,
 ) {
   input = symbols.map(symbol => symbol.byte)
-  expected: List<Text> = input.lines().map(line => {
+  var expected: List<Text> = input.lines().map(line => {
     if line.size < capacity { line.utf8_lossy() } else { "too long" }
   })
 
+  if input.last() is some(byte) and byte != '\n' { expected[expected.size - 1] = "unfinished" }
   expect split(input, capacity, piece) == expected
 }

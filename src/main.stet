@@ -76,47 +76,43 @@ fn filter_stream(edit input: Input, edit pipeline: Pipeline) {
     Input.read failed _ or last Input.read returned 0
   }
 
-  var lines = Lines(input_bytes), has_ended = false
-  while not has_ended {
+  var lines = Lines(input_bytes)
+  loop {
     invariant pipeline.handled == lines.texts()
       and pipeline.counts_every_line()
       and not lines.has_whole_line()
     invariant lines.capacity() == input_bytes and Input.read never failed
-    invariant if has_ended {
-      pipeline.handled == lines_in(input.received)
-    } else {
-      lines.arrived == input.received
-    }
-
+    invariant lines.arrived == input.received
     invariant io.printed() == pipeline.records.added
       and pipeline.records.cleared == pipeline.records.added
     invariant reported() == pipeline.reports.added
       and pipeline.reports.cleared == pipeline.reports.added
-    invariant if has_ended { last Input.read returned 0 }
 
     count = lines.refill((edit space) => input.read(edit space)) catch e {
       proof splits_at_newlines(lines)
-      if lines.is_in_line() { pipeline.reject_unfinished_line() }
+      if lines.is_in_line() { pipeline.reject_unfinished_line(:stopped) }
       flush(edit pipeline)
       if e.reason is :canceled { return }
       fail e
     }
 
-    has_ended = count == 0
-    spec unfinished = lines
-    if has_ended { lines.finish() }
-    spec whole = lines.arrived
+    proof splits_at_newlines(lines)
+    if count == 0 {
+      if lines.is_in_line() { pipeline.reject_unfinished_line(:ended) }
+      return flush(edit pipeline)
+    }
+
     while not pipeline.drain(edit lines) {
       invariant pipeline.handled == lines.texts() and pipeline.counts_every_line()
-      invariant lines.capacity() == input_bytes and lines.arrived == whole
+      invariant lines.capacity() == input_bytes and lines.arrived == input.received
       invariant io.printed() == pipeline.records.cleared and reported() == pipeline.reports.cleared
 
+      proof splits_at_newlines(lines)
       flush(edit pipeline)
     }
 
-    flush(edit pipeline)
     proof splits_at_newlines(lines)
-    proof splits_at_newlines(unfinished)
+    flush(edit pipeline)
   }
 }
 

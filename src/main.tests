@@ -4,7 +4,7 @@ import unix { FakeStderr, SignalKind }
 import server/scenarios { CommandResult, becomes_true, run_command, start_command, write_file }
 import ./pipeline { Settings }
 
-const survey_line = "0,100,0,0,0,0,0\n1000,200,0,0,0,2,3\n2000,300,90,10,60,0,0"
+const survey_line = "0,100,0,0,0,0,0\n1000,200,0,0,0,2,3\n2000,300,90,10,60,0,0\n"
 const filtered_line = """
   0,100.000,100.000,invalid
   1000,194.000,147.000,invalid
@@ -210,7 +210,7 @@ test "a read error at any byte keeps the whole lines, and rejects the line that 
   whole = arrived.count("\n")
   is_cut = arrived != "" and not arrived.ends_with("\n")
   expect run_on(none)
-    == (2, Counts { records: whole, invalid: whole, rejected: if is_cut { 1 } else { 0 } })
+    == (2, Counts { records: whole, invalid: min(whole, 2), rejected: if is_cut { 1 } else { 0 } })
   expect Stdout.out.utf8_lossy() == filtered_line.lines()[..whole].map(line => "{line}\n").join("")
   report = "gravfilter: rejected line {whole + 1}: reading stopped before its end\n"
   expect Stderr.bytes.utf8_lossy() == if is_cut { report } else { "" }

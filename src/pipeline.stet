@@ -17,6 +17,12 @@ pub data Counts { records: Int = 0, gaps: Int = 0, invalid: Int = 0, rejected: I
 type Record { time_ms: Int, corrected: Gravity, filtered: Gravity, is_valid: Bool }
 type Rejection = unreadable(Str) | not_later(time_ms: Int, previous_ms: Int)
 
+// Why a line's newline never came.
+pub table Cutoff | message: Str {
+  ended          | "it has no newline at its end"
+  stopped        | "reading stopped before its end"
+}
+
 // `handled` is each line so far, or none for one that was too long or unfinished. `log` is every
 // record that was made.
 pub type Pipeline {
@@ -116,13 +122,13 @@ pub fn Pipeline.drain(edit self, edit lines: Lines) -> Bool {
 pub fn Pipeline.clear_records(edit self) { @records.clear() }
 pub fn Pipeline.clear_reports(edit self) { @reports.clear() }
 
-// For when reading stops partway through a line, whose last number may have lost some digits.
-pub fn Pipeline.reject_unfinished_line(edit self) {
+// For when the input is cut partway through a line, whose last number may have lost some digits.
+pub fn Pipeline.reject_unfinished_line(edit self, cutoff: Cutoff) {
   claim @handled == old @handled + [none] and @has_only_rejected(old self)
 
   @line_number += 1
   @handled = proof_only(@handled + [none])
-  @reject(:unreadable("reading stopped before its end"))
+  @reject(:unreadable(cutoff.message))
 }
 
 fn Pipeline.handle_line(edit self, line: Line) {

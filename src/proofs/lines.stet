@@ -3,8 +3,7 @@ part of lines
 
 proof fn parts_of_lines(lines: [List<u8>], rest: [u8]) {
   require every line in lines { not line.has('\n') }
-  require not rest.has('\n')
-  claim (with_newlines(lines) + rest).parts('\n') == lines + [rest]
+  claim (with_newlines(lines) + rest).parts('\n') == lines + rest.parts('\n')
 
   if lines.size > 0 {
     after = with_newlines(lines[1..]) + rest
@@ -14,7 +13,8 @@ proof fn parts_of_lines(lines: [List<u8>], rest: [u8]) {
 }
 
 pub proof fn splits_at_newlines(lines: Lines) {
+  claim lines.arrived.parts('\n') == lines.passed + lines.rest().parts('\n')
   claim if not lines.has_whole_line() { lines.arrived.parts('\n') == lines.passed + [lines.rest()] }
 
-  if not lines.has_whole_line() { parts_of_lines(lines.passed, lines.rest()) }
+  parts_of_lines(lines.passed, lines.rest())
 }
