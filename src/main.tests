@@ -105,6 +105,96 @@ test "whatever follows the last newline is rejected, even if it's no sample" wit
   })
 }
 
+test "a rate that's too low draws a warning, and nothing else changes" with scenarios {
+  input = """
+    0,100,0,0,0,0,0
+    500,102,0,0,0,0,0
+    1000,104,0,0,0,0,0
+    1500,106,0,0,0,0,0
+    2000,108,0,0,0,0,0
+    2500,110,0,0,0,0,0
+    # halfway
+    3000,112,0,0,0,0,0
+    3500,114,0,0,0,0,0
+    4000,116,0,0,0,0,0
+    4500,118,0,0,0,0,0
+    5000,120,0,0,0,0,0
+
+    """
+  with_tool(() => {
+    expect run_command("-n 2 -r 1", input: input) == CommandResult {
+      stdout: """
+        0,100.000,100.000,invalid
+        500,102.000,101.000,invalid
+        1000,104.000,103.000,valid
+        1500,106.000,105.000,valid
+        2000,108.000,107.000,valid
+        2500,110.000,109.000,valid
+        3000,112.000,111.000,valid
+        3500,114.000,113.000,valid
+        4000,116.000,115.000,valid
+        4500,118.000,117.000,valid
+        5000,120.000,119.000,valid
+
+        """,
+      stderr: "gravfilter: line 12: the timestamps don't match --rate\n"
+        + "gravfilter: records=11 gaps=0 invalid=2 rejected=0\n",
+    }
+  })
+}
+
+test "a rate that's too high draws one warning, across a rejection and a gap" with scenarios {
+  input = """
+    0,50,0,0,0,0,0
+    200,50,0,0,0,0,0
+    400,50,0,0,0,0,0
+    600,50,0,0,0,0,0
+    600,99,0,0,0,0,0
+    800,50,0,0,0,0,0
+    1800,60,0,0,0,0,0
+    2000,60,0,0,0,0,0
+    2200,60,0,0,0,0,0
+    2400,60,0,0,0,0,0
+    2600,60,0,0,0,0,0
+    2800,60,0,0,0,0,0
+
+    """
+  with_tool(() => {
+    expect run_command("-n 3 -r 10", input: input) == CommandResult {
+      exit_code: 1,
+      stdout: """
+        0,50.000,50.000,invalid
+        200,50.000,50.000,invalid
+        400,50.000,50.000,invalid
+        600,50.000,50.000,valid
+        800,50.000,50.000,valid
+        1800,60.000,60.000,invalid
+        2000,60.000,60.000,invalid
+        2200,60.000,60.000,invalid
+        2400,60.000,60.000,valid
+        2600,60.000,60.000,valid
+        2800,60.000,60.000,valid
+
+        """,
+      stderr: "gravfilter: rejected line 5: timestamp 600 isn't later than 600\n"
+        + "gravfilter: line 12: the timestamps don't match --rate\n"
+        + "gravfilter: records=11 gaps=1 invalid=6 rejected=1\n",
+    }
+  })
+}
+
+test "a live stream gets its warning with the sample that ends the tenth step" with scenarios {
+  with_tool(() => {
+    process = start_command("-n 2400 -r 1")
+    process.type_text(List.filled_by(10, i => "{i * 100},5,0,0,0,0,0\n").join(""))
+    expect becomes_true(1s, () => process.stdout().lines().size == 10)
+    expect process.stderr() == ""
+    process.type_text("1000,5,0,0,0,0,0\n")
+    expect becomes_true(1s, () => process.stdout().lines().size == 11)
+    expect process.stderr() == "gravfilter: line 11: the timestamps don't match --rate\n"
+  })
+}
+
 test "a wrong setting or a missing file stops it before it starts" with scenarios {
   (arguments, complaint) = each(
     ("-r 1", "--length is needed"),
