@@ -402,3 +402,68 @@ test "the whole run matches a plain model" (window: Window, steps: List<(Step, u
     expect outcome.exit_code == if rejected > 0 { 1 } else { 0 }
   })
 }
+
+// `half` is the longest step that's at most half the period, and `twice` is the shortest that's at
+// least twice it. They're worked out by hand. No step is short enough at 999.999 Hz.
+table Meter | rate: Str | half: Int | period: Int | twice: Int {
+  slowest   | "0.001"   | 500_000   | 1_000_000   | 2_000_000
+  even      | "10"      | 50        | 100         | 200
+  third     | "3"       | 166       | 333         | 667
+  seventh   | "0.7"     | 714       | 1429        | 2858
+  fast      | "500"     | 1         | 2           | 4
+  fastest   | "999.999" | 0         | 1           | 3
+}
+
+type Pace = half | over_half | period | under_twice | twice | gap
+type Filler = nothing | comment | garbage | earlier
+type StretchSize = Int where 1 <= it <= 12
+
+// Samples at one pace, with a line that isn't accepted after each.
+data Stretch { pace: Pace, size: StretchSize, filler: Filler }
+type Stretches = List<Stretch> where it.size <= 8
+
+test "the warning comes once, at the first ten steps in a row that are too short or too long" (
+  meter: Meter,
+  stretches: Stretches,
+) with scenarios {
+  var lines: List<Text> = ["0,5,0,0,0,0,0"], time = 0, steps = List<Int>()
+  var warnings = List<Text>(), rejected = 0
+  for stretch in stretches {
+    step = match stretch.pace {
+      :half => max(meter.half, 1)
+      :over_half => meter.half + 1
+      :period => meter.period
+      :under_twice => meter.twice - 1
+      :twice => meter.twice
+      :gap => meter.period * 100
+    }
+
+    for _ in 0..stretch.size {
+      time += step
+      steps.push(step)
+      lines.push("{time},5,0,0,0,0,0")
+      row = steps.last_items(10)
+      if row.size == 10 and (row.all(ms => ms <= meter.half) or row.all(ms => ms >= meter.twice)) {
+        warnings.push("gravfilter: line {lines.size}: the timestamps don't match --rate")
+      }
+
+      match stretch.filler {
+        :nothing => {}
+        :comment => lines.push("# note")
+        :garbage => lines.push("{time + meter.period},?")
+        :earlier => lines.push("{time - meter.period},5,0,0,0,0,0")
+      }
+
+      if stretch.filler is :garbage | :earlier { rejected += 1 }
+    }
+  }
+
+  with_tool(() => {
+    outcome = run_command("-n 4 -r {meter.rate}", input: "{lines.join("\n")}\n")
+    expect outcome.stderr.lines().filter(line => line.contains("--rate")).join("\n")
+      == warnings.first_items(1).join("\n")
+    expect outcome.stdout.lines().size == steps.size + 1
+    expect outcome.stderr.ends_with(" rejected={rejected}\n")
+    expect outcome.exit_code == if rejected > 0 { 1 } else { 0 }
+  })
+}
