@@ -1,8 +1,6 @@
 # Notes
 
 ## Open questions about the spec
-7. **Should the timestamps be checked against `--rate`?** Today it's trusted. If it's too low, the
-   filter is shorter in time than it seems, and a gap that's longer than it can go unflagged.
 8. **Does any meter end its lines with CR alone?** Today such a stream is one long line. It's only
    reported at its end, and not at all if it starts with `#` and is under 64 KiB.
 
@@ -17,6 +15,7 @@
    makes the program wait, and not grow or drop samples.
 6. The filter doesn't drift, however long the cruise: steady gravity comes out unchanged.
 7. No record ever comes from a line that didn't arrive whole, wherever the input is cut.
+8. Samples that come on time never draw the warning about `--rate`, and it never changes a record.
 
 ## Other rules
 - The cross-coupling correction is minus a gain times the product of the two accelerations. The
@@ -34,8 +33,11 @@
 - A gap inside an invalid window starts a whole new window.
 - A tolerated gap isn't filled in or counted. The filter takes the samples on its two sides as
   neighbors.
+- For the warning about `--rate`, the period isn't rounded, and a gap is a step like any other.
+  Rejected and skipped lines neither count nor break the row. The warning is written as promptly as
+  a rejection's report.
 - A line of 64 KiB or more is rejected. If it also has no newline, the report gives that reason.
-- A rejection's line number counts every line, including comments and blank ones.
+- The line number in a report or the warning counts every line, including comments and blank ones.
 - If a write to standard error fails, the records are still written.
 - When a signal or a read error stops the input partway through a line, that line is rejected.
 - After a signal, the program waits as long as it takes to write the records that it owes. A second

@@ -258,7 +258,7 @@ test "the summary counts the records that couldn't be written" with scenarios {
 // Runs the loop without main, so that a test can put faults in its ports.
 fn run_on(path: Path?) -> (u8, Counts) {
   var input = Input.open(path)
-  var pipeline = Pipeline(Settings { length: 2, max_gap_ms: 2000, gain: 1.0 })
+  var pipeline = Pipeline(Settings { length: 2, rate: 1, max_gap_ms: 2000, gain: 1.0 })
   (run(edit input, edit pipeline), pipeline.counts)
 }
 

@@ -3,10 +3,7 @@ import cli
 import ./corrections { CouplingGain }
 import ./lowpass { Length }
 import ./pipeline { Settings }
-
-// Timestamps are whole milliseconds and have to rise, so no stream is faster than 1000 Hz.
-pub type Hertz = Decimal(3)
-pub type Rate = Hertz where 0 < it <= 1000
+import ./rate_check { Rate }
 
 // Corrects and filters marine gravity samples, from FILE or standard input.
 // Reads:  time_ms,reading_mgal,heading_deg,speed_knots,latitude_deg,horizontal_m/s2,vertical_m/s2
@@ -70,7 +67,7 @@ pub fn gap_limit_ms(length: Length, rate: Rate, asked_ms: Int?) -> Size {
 
 pub fn Options.settings(self) -> Settings {
   claim if succeeds {
-    result.length == @length and identical(result.gain, @cross_coupling)
+    result.length == @length and result.rate == @rate and identical(result.gain, @cross_coupling)
   }
 
   claim if succeeds { not outlasts_filter(result.max_gap_ms, @length, @rate) }
@@ -84,7 +81,7 @@ pub fn Options.settings(self) -> Settings {
     fail cli.invalid("gravfilter", problem.message)
   }
 
-  Settings { length: @length, max_gap_ms, gain: @cross_coupling }
+  Settings { length: @length, rate: @rate, max_gap_ms, gain: @cross_coupling }
 }
 
 test "the limit is the filter's length in time, unless a shorter one is set" {

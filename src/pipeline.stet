@@ -5,13 +5,14 @@ import ./lines { Line, Lines }
 import ./lowpass { Length, LowPass, smoothed }
 import ./output { Output, mgal_text }
 import ./parse { is_blank_or_comment, is_skipped, parse_sample }
+import ./rate_check { Rate, RateCheck }
 import ./sample { Gravity, Sample, max_gravity }
 import ./timeline { Timeline }
 
 const output_bytes = 1 << 16
-const max_entry_bytes = 160  // No record or report is longer.
+const max_entry_bytes = 160  // No record, report or warning is longer.
 
-pub data Settings { length: Length, max_gap_ms: Size, gain: CouplingGain }
+pub data Settings { length: Length, rate: Rate, max_gap_ms: Size, gain: CouplingGain }
 pub data Counts { records: Int = 0, gaps: Int = 0, invalid: Int = 0, rejected: Int = 0 }
 
 type Record { time_ms: Int, corrected: Gravity, filtered: Gravity, is_valid: Bool }
@@ -28,6 +29,7 @@ pub table Cutoff | message: Str {
 pub type Pipeline {
   gain: CouplingGain,
   timeline: Timeline,
+  rate_check: RateCheck,
   filter: LowPass,
   line_number: Int = 0,
   pub readonly counts: Counts = Counts {},
@@ -41,6 +43,9 @@ pub type Pipeline {
   // The output is one record for each accepted sample, in order, and nothing else.
   claim @log.map(record => record.time_ms) == @timeline.times
   claim @records.added == @log.flat_map(record => record_text(record))
+
+  // The rate is checked against the accepted samples, and no others.
+  claim @rate_check.times == @timeline.times
 
   // The filter has had the values since the last gap, each just once, and no others.
   claim @filter.length == @timeline.window
@@ -65,6 +70,7 @@ spec fn Pipeline.has_settings_of(self, earlier: Pipeline) -> Bool {
   identical(@gain, earlier.gain)
     and @timeline.window == earlier.timeline.window
     and @timeline.max_gap_ms == earlier.timeline.max_gap_ms
+    and @rate_check.rate == earlier.rate_check.rate
 }
 
 spec fn gap_count(times: [Int], max_gap_ms: Int) -> Int {
@@ -87,11 +93,13 @@ pub fn Pipeline.new(settings: Settings) -> Pipeline {
   claim result.is_new()
   claim result.timeline.window == settings.length
     and result.timeline.max_gap_ms == settings.max_gap_ms
+    and result.rate_check.rate == settings.rate
     and identical(result.gain, settings.gain)
 
   Pipeline {
     gain: settings.gain,
     timeline: Timeline(settings.length, settings.max_gap_ms),
+    rate_check: RateCheck(settings.rate),
     filter: LowPass(settings.length),
     records: Output(output_bytes),
     reports: Output(output_bytes),
@@ -198,8 +206,15 @@ fn Pipeline.handle_sample(edit self, sample: Sample) {
 
   // A rejected sample affects no later record.
   claim if not is_accepted { @has_only_rejected(old self) }
+  claim if is_accepted { @counts.rejected == old @counts.rejected }
+
+  // An accepted sample adds the warning if that's due, and nothing else, to the reports.
   claim if is_accepted {
-    @reports == old @reports and @counts.rejected == old @counts.rejected
+    if @rate_check.is_warning_due() {
+      @reports.extends(old @reports, warning_text(@line_number))
+    } else {
+      @reports == old @reports
+    }
   }
 
   claim @handled == old @handled
@@ -222,6 +237,7 @@ fn Pipeline.handle_sample(edit self, sample: Sample) {
   @log = proof_only(@log + [record])
   @counts.records += 1
   if not is_valid { @counts.invalid += 1 }
+  if @rate_check.observe(sample.time_ms) { write_warning(edit @reports, @line_number) }
 }
 
 // Whether one report with the latest line's number was added, and the rest is as it was.
@@ -231,6 +247,7 @@ pub spec fn Pipeline.has_only_rejected(self, earlier: Pipeline) -> Bool {
     and @counts.rejected == earlier.counts.rejected + 1
     and @counts.records == earlier.counts.records
     and @timeline == earlier.timeline
+    and @rate_check == earlier.rate_check
     and @filter == earlier.filter
     and @records == earlier.records
 }
@@ -292,4 +309,16 @@ fn write_report(edit output: Output, line_number: Int, rejection: Rejection) {
   }
 
   output.add("\n")
+}
+
+spec fn warning_text(line_number: Int) -> [u8] {
+  "gravfilter: line {line_number}: the timestamps don't match --rate\n"
+}
+
+fn write_warning(edit output: Output, line_number: Int) {
+  claim output.extends(old output, warning_text(line_number))
+
+  output.add("gravfilter: line ")
+  output.add_int(line_number)
+  output.add(": the timestamps don't match --rate\n")
 }

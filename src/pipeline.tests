@@ -20,7 +20,7 @@ fn run(settings: Settings, input: Str) -> Run {
   }
 }
 
-const two_samples = Settings { length: 2, max_gap_ms: 20, gain: 40.0 }
+const two_samples = Settings { length: 2, rate: 100, max_gap_ms: 20, gain: 40.0 }
 
 test "a stream with a comment, two rejections and a gap" {
   input = """
@@ -80,19 +80,21 @@ test "the results don't depend on how an editor saved the text" (lines: List<Sav
 test "nothing is lost when the records or the reports fill their buffer" {
   copies = each(1, 2)
   times = List.filled_by(3000, i => 1_700_000_000_000 + i)
-  outcome = run(two_samples, times.map(time => "{time},5,0,0,0,0,0\n".repeat(copies)).join(""))
+  settings = Settings { ..two_samples, rate: 1000 }
+  outcome = run(settings, times.map(time => "{time},5,0,0,0,0,0\n".repeat(copies)).join(""))
   expect outcome.records.lines().filter_map(line => line.cut(',').0.to_int()) == times
   expect outcome.reports.lines().size == (copies - 1) * times.size
 }
 
 test "the longest record and reports fit in the room that's kept for them" {
-  var record = Output(1000), late = Output(1000), unreadable = Output(1000)
+  var record = Output(1000), late = Output(1000), unreadable = Output(1000), warning = Output(1000)
   time_ms = Int.min_value()
   low = -max_gravity
   write_record(edit record, Record { time_ms, corrected: low, filtered: low, is_valid: false })
   write_report(edit late, Int.max_value(), :not_later(time_ms, time_ms))
   write_report(edit unreadable, Int.max_value(), :unreadable(each(BadLine.all).message))
-  expect [record, late, unreadable].all(output => output.pending().size <= max_entry_bytes)
+  write_warning(edit warning, Int.max_value())
+  expect [record, late, unreadable, warning].all(output => output.pending().size <= max_entry_bytes)
 }
 
 test "the largest fields and gain stay in range" {
