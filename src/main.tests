@@ -105,6 +105,39 @@ test "whatever follows the last newline is rejected, even if it's no sample" wit
   })
 }
 
+test "a comment doesn't swallow a sample that follows a carriage return" with scenarios {
+  input = "# head\r0,1,0,0,0,0,0\n1000,2,0,0,0,0,0\n2000,3,0,0,0,0,0\n"
+  with_tool(() => {
+    expect run_command("-n 1 -r 1", input: input) == CommandResult {
+      exit_code: 1,
+      stdout: "1000,2.000,2.000,invalid\n2000,3.000,3.000,valid\n",
+      stderr: "gravfilter: rejected line 1: it's a comment with text after a carriage return\n"
+        + "gravfilter: records=2 gaps=0 invalid=1 rejected=1\n",
+    }
+  })
+}
+
+test "a file whose lines end in CR alone is one line, and is reported" with scenarios {
+  with_tool(() => {
+    write_file("line.csv", "# head\r0,1,0,0,0,0,0\r1000,2,0,0,0,0,0\r")
+    expect run_command("-n 1 -r 1 line.csv") == CommandResult {
+      exit_code: 1,
+      stderr: "gravfilter: rejected line 1: it has no newline at its end\n"
+        + "gravfilter: records=0 gaps=0 invalid=0 rejected=1\n",
+    }
+  })
+}
+
+test "carriage returns that hide nothing are white space" with scenarios {
+  input = "# head\r\r\n\r# note\r \n\r\n0,1,0,0,0,0,0\r\r\n1000,2,0,0,0,0,0\n"
+  with_tool(() => {
+    expect run_command("-n 1 -r 1", input: input) == CommandResult {
+      stdout: "0,1.000,1.000,invalid\n1000,2.000,2.000,valid\n",
+      stderr: "gravfilter: records=2 gaps=0 invalid=1 rejected=0\n",
+    }
+  })
+}
+
 test "a rate that's too low draws a warning, and nothing else changes" with scenarios {
   input = """
     0,100,0,0,0,0,0
