@@ -18,12 +18,17 @@ const byte_order_mark = "\u{feff}"
 // Some programs begin a file with this mark. Files can be joined, so any line may have it.
 fn without_mark(line: [u8]) -> [u8] { line.strip_prefix(byte_order_mark) else line }
 
-// Blank lines and comments aren't samples, so they're neither accepted nor rejected.
+// A blank line or a single comment isn't a sample, so it's neither accepted nor rejected. Text
+// after a carriage return may have been meant as another line, and mustn't vanish with the comment.
 pub spec fn is_skipped(line: [u8]) -> Bool {
   has_mark = line.size >= 3 and line[0] == 0xef and line[1] == 0xbb and line[2] == 0xbf
   text = if has_mark { line[3..] } else { line }
   first = text.find_where(byte => not byte.is_space()) else return true
-  text[first] == '#'
+  text[first] == '#' and every at in first..text.size {
+    if text[at] == '\r' {
+      every later in at..text.size { text[later].is_space() }
+    }
+  }
 }
 
 pub fn is_blank_or_comment(line: [u8]) -> Bool {

@@ -77,6 +77,34 @@ test "the results don't depend on how an editor saved the text" (lines: List<Sav
   expect run(two_samples, saved) == run(two_samples, plain)
 }
 
+table Piece       | text: Str {
+  hash            | "#"
+  carriage_return | "\r"
+  blank           | " \t"
+  sample          | "1,5,0,0,0,0,0"
+}
+
+test "a line passes in silence only if it would be blank or one comment, were CR to end lines" (
+  pieces: List<Piece>,
+  has_byte_order_mark: Bool,
+) {
+  line = pieces.map(piece => piece.text).join("")
+  mark = if has_byte_order_mark { "\u{feff}" } else { "" }
+  outcome = run(two_samples, "{mark}{line}\n")
+  match line.split('\r').map(part => part.trim()).filter(part => part != "") {
+    [] => expect outcome == Run {}
+    [only] if only.starts_with("#") => expect outcome == Run {}
+    [first, ..] if first.starts_with("#") => expect outcome == Run {
+      reports: "gravfilter: rejected line 1: it's a comment with text after a carriage return\n",
+      counts: Counts { rejected: 1 },
+    }
+    else => {
+      expect outcome.counts.records + outcome.counts.rejected == 1
+      expect not outcome.reports.contains("comment")
+    }
+  }
+}
+
 test "nothing is lost when the records or the reports fill their buffer" {
   copies = each(1, 2)
   times = List.filled_by(3000, i => 1_700_000_000_000 + i)
