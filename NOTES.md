@@ -1,8 +1,7 @@
 # Notes
 
 ## Open questions about the spec
-8. **Does any meter end its lines with CR alone?** Today such a stream is one long line. It's only
-   reported at its end, and not at all if it starts with `#` and is under 64 KiB.
+None.
 
 ## Rules that must always hold
 1. Every accepted sample gets exactly one record, valid or not.
@@ -16,6 +15,7 @@
 6. The filter doesn't drift, however long the cruise: steady gravity comes out unchanged.
 7. No record ever comes from a line that didn't arrive whole, wherever the input is cut.
 8. Samples that come on time never draw the warning about `--rate`, and it never changes a record.
+9. A line is skipped without a report only if it arrived whole, and is blank or a single comment.
 
 ## Other rules
 - The cross-coupling correction is minus a gain times the product of the two accelerations. The
@@ -36,6 +36,7 @@
 - For the warning about `--rate`, the period isn't rounded, and a gap is a step like any other.
   Rejected and skipped lines neither count nor break the row. The warning is written as promptly as
   a rejection's report.
+- Text counts as after a comment's CR even if white space comes between them, or it starts with `#`.
 - A line of 64 KiB or more is rejected. If it also has no newline, the report gives that reason.
 - The line number in a report or the warning counts every line, including comments and blank ones.
 - If a write to standard error fails, the records are still written.

@@ -11,6 +11,7 @@ pub table BadLine | message: Str {
   latitude        | "the latitude isn't a number from -90 to 90"
   horizontal      | "the horizontal acceleration isn't a number from -100 to 100"
   vertical        | "the vertical acceleration isn't a number from -100 to 100"
+  hidden_text     | "it's a comment with text after a carriage return"
 }
 
 const byte_order_mark = "\u{feff}"
@@ -35,13 +36,19 @@ pub fn is_blank_or_comment(line: [u8]) -> Bool {
   claim result == is_skipped(line)
 
   text = without_mark(line).trim_start()
-  text.is_empty() or text[0] == '#'
+  text.is_empty() or (text[0] == '#' and not is_comment_hiding_text(line))
+}
+
+fn is_comment_hiding_text(line: [u8]) -> Bool {
+  text = without_mark(line).trim_start()
+  text.starts_with("#") and text.trim_end().has('\r')
 }
 
 pub fn parse_sample(line: [u8]) -> Sample {
   claim never allocates
   claim never frees
 
+  if is_comment_hiding_text(line) { fail BadLine.hidden_text }
   var fields = Fields { rest: without_mark(line) }
   sample = Sample {
     time_ms: fields.next().to_int() else fail BadLine.time,

@@ -47,3 +47,10 @@ test "blank lines and comments" {
   expect is_blank_or_comment(each("", " \t", "\r", "# line 12", "  #"))
   expect not is_blank_or_comment("1,2,3,4,5,6,7 # late")
 }
+
+test "only white space may follow a comment's carriage return" {
+  expect is_blank_or_comment(each("# a\r", "# a\r\r \t", "\r# a"))
+  line = each("#\rb", "# a\r b", "# a\r\rb\r", "# a\r# b", " \r# a\r\u{feff}")
+  expect not is_blank_or_comment(line)
+  expect parse_sample(line) fails :hidden_text
+}
