@@ -48,10 +48,11 @@ pub fn parse_sample(line: [u8]) -> Sample {
   claim never allocates
   claim never frees
 
-  if is_comment_hiding_text(line) { fail BadLine.hidden_text }
   var fields = Fields { rest: without_mark(line) }
+  time_ms = fields.next().to_int()
+    else fail if is_comment_hiding_text(line) { BadLine.hidden_text } else { BadLine.time }
   sample = Sample {
-    time_ms: fields.next().to_int() else fail BadLine.time,
+    time_ms,
     reading: Reading.of(fields.number(:reading)) else fail BadLine.reading,
     heading: Heading.of(fields.number(:heading)) else fail BadLine.heading,
     speed: Speed.of(fields.number(:speed)) else fail BadLine.speed,
