@@ -16,6 +16,11 @@ None.
 7. No record ever comes from a line that didn't arrive whole, wherever the input is cut.
 8. Samples that come on time never draw the warning about `--rate`, and it never changes a record.
 9. A line is skipped without a report only if it arrived whole, and is blank or a single comment.
+10. With `--bridge`, no valid record's filtered value mixes readings from both sides of a hole that
+    wasn't filled.
+11. Bridging never adds, drops or delays a record, and never changes a record's timestamp, its
+    corrected value or whether it's invalid.
+12. Samples that come on time give the same records with `--bridge` as without it.
 
 ## Other rules
 - The cross-coupling correction is minus a gain times the product of the two accelerations. The
@@ -31,11 +36,21 @@ None.
 - Samples that come on time never make a gap. So a filter of one sample has its length rounded up to
   a whole millisecond, and at 3 Hz it tolerates 334 ms.
 - A gap inside an invalid window starts a whole new window.
-- A tolerated gap isn't filled in or counted. The filter takes the samples on its two sides as
-  neighbors.
-- For the warning about `--rate`, the period isn't rounded, and a gap is a step like any other.
-  Rejected and skipped lines neither count nor break the row. The warning is written as promptly as
-  a rejection's report.
+- Without `--bridge`, a tolerated gap isn't filled in, counted or reported. The filter takes the
+  samples on its two sides as neighbors.
+- With `--bridge COUNT`, a step that isn't a gap has lost step / period − 1 samples. The period isn't
+  rounded, and the quotient goes to the nearest whole number, with a half going down. A step that's
+  less than 1 ms from the period has lost none. Rejected and skipped lines play no part.
+- A hole that has lost COUNT or fewer is filled, even in an invalid or suspect window. The made-up
+  values are evenly spaced between the corrected values on its two sides, to within 0.00001 mGal.
+- A longer hole is closed up, and starts a whole new window of suspect records. An invalid record
+  stays invalid, and uses up its place in that window. Made-up values use up no place in any window.
+- With `--bridge`, each hole and each gap gets a line on standard error, as promptly as a rejection,
+  and the summary also counts the made-up values and the suspect records.
+- If one line draws both such a report and the warning about `--rate`, the warning comes second.
+- For the warning about `--rate`, the period isn't rounded, and a gap or a hole is a step like any
+  other, even if it's filled. Rejected and skipped lines neither count nor break the row. The warning
+  is written as promptly as a rejection's report.
 - Text counts as after a comment's CR even if white space comes between them, or it starts with `#`.
 - A line of 64 KiB or more is rejected. If it also has no newline, the report gives that reason.
 - The line number in a report or the warning counts every line, including comments and blank ones.
