@@ -1,0 +1,51 @@
+// The arithmetic of a hole: how many samples it has lost, and which values stand in for them.
+import ./rate_check { Rate }
+import ./sample { Gravity }
+
+// A number of samples in a row that may be filled in.
+pub type FillCount = Int where 0 <= it <= 1000
+
+// Whether samples that come on time can be this far apart, since it's less than 1 ms from the
+// period. A rate's units are mHz.
+pub spec fn is_near_period(step_ms: Int, rate: Rate) -> Bool {
+  (step_ms * rate.units - 1_000_000).abs() < rate.units
+}
+
+// The samples that were lost in a step that isn't a gap.
+pub spec fn lost_in(step_ms: Int, rate: Rate) -> Int {
+  whole_periods = step_ms * rate.units / 1_000_000
+  nearest = whole_periods + if step_ms * rate.units % 1_000_000 > 500_000 { 1 } else { 0 }
+  if nearest <= 1 or is_near_period(step_ms, rate) { 0 } else { nearest - 1 }
+}
+
+pub fn count_lost(step_ms: Size, rate: Rate) -> Size {
+  claim result == lost_in(step_ms, rate)
+
+  // Samples that come on time have lost none.
+  claim if is_near_period(step_ms, rate) { result == 0 }
+
+  // Otherwise the samples of a hole, lost or not, span its time to within half a period.
+  claim if result > 0 {
+    -500_000 < step_ms * rate.units - (result + 1) * 1_000_000 <= 500_000
+  }
+
+  claim if result == 0 {
+    step_ms * rate.units <= 1_500_000 or is_near_period(step_ms, rate)
+  }
+
+  // This is in millionths of a period, so that nothing is rounded.
+  step = i128(step_ms) * rate.units
+  if step <= 1_500_000 or step - 1_000_000 < rate.units { return 0 }
+  Size((step + 499_999) / 1_000_000 - 1)
+}
+
+// The value for one of a hole's `lost` samples, counting from 1.
+pub fn made_up_value(before: Gravity, after: Gravity, position: Int, lost: FillCount) -> Gravity {
+  require 1 <= position <= lost
+
+  // It's within 1 nGal of its place on the straight line, and never beyond either end.
+  claim (result * (lost + 1) - (before * (lost + 1 - position) + after * position)).abs() < lost + 1
+  claim min(before, after) <= result <= max(before, after)
+
+  before + (after - before) * position / (lost + 1)
+}
