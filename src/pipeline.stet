@@ -7,7 +7,7 @@ import ./output { Output, mgal_text }
 import ./parse { is_blank_or_comment, is_skipped, parse_sample }
 import ./rate_check { Rate, RateCheck }
 import ./sample { Gravity, Sample, max_gravity }
-import ./timeline { Timeline }
+import ./timeline { Flag, StepRules, Timeline }
 
 const output_bytes = 1 << 16
 const max_entry_bytes = 160  // No record, report or warning is longer.
@@ -15,7 +15,7 @@ const max_entry_bytes = 160  // No record, report or warning is longer.
 pub data Settings { length: Length, rate: Rate, max_gap_ms: Size, gain: CouplingGain }
 pub data Counts { records: Int = 0, gaps: Int = 0, invalid: Int = 0, rejected: Int = 0 }
 
-type Record { time_ms: Int, corrected: Gravity, filtered: Gravity, is_valid: Bool }
+type Record { time_ms: Int, corrected: Gravity, filtered: Gravity, flag: Flag }
 type Rejection = unreadable(Str) | not_later(time_ms: Int, previous_ms: Int)
 
 // Why a line's newline never came.
@@ -56,8 +56,8 @@ pub type Pipeline {
 
   // The counts are those of the records that were made, and of the gaps between them.
   claim @counts.records == @log.size and @counts.rejected >= 0
-  claim @counts.invalid == @log.count(record => not record.is_valid)
-  claim @counts.gaps == gap_count(@timeline.times, @timeline.max_gap_ms)
+  claim @counts.invalid == @log.count(record => record.flag is :invalid)
+  claim @counts.gaps == gap_count(@timeline.times, @timeline.rules.max_gap_ms)
 
   // The settings never change.
   claim every method { @has_settings_of(old self) }
@@ -69,7 +69,7 @@ pub type Pipeline {
 spec fn Pipeline.has_settings_of(self, earlier: Pipeline) -> Bool {
   identical(@gain, earlier.gain)
     and @timeline.window == earlier.timeline.window
-    and @timeline.max_gap_ms == earlier.timeline.max_gap_ms
+    and @timeline.rules == earlier.timeline.rules
     and @rate_check.rate == earlier.rate_check.rate
 }
 
@@ -92,13 +92,14 @@ pub spec fn Pipeline.is_new(self) -> Bool {
 pub fn Pipeline.new(settings: Settings) -> Pipeline {
   claim result.is_new()
   claim result.timeline.window == settings.length
-    and result.timeline.max_gap_ms == settings.max_gap_ms
+    and result.timeline.rules.max_gap_ms == settings.max_gap_ms
     and result.rate_check.rate == settings.rate
     and identical(result.gain, settings.gain)
 
+  rules = StepRules { max_gap_ms: settings.max_gap_ms, rate: settings.rate }
   Pipeline {
     gain: settings.gain,
-    timeline: Timeline(settings.length, settings.max_gap_ms),
+    timeline: Timeline(settings.length, rules),
     rate_check: RateCheck(settings.rate),
     filter: LowPass(settings.length),
     records: Output(output_bytes),
@@ -178,7 +179,7 @@ fn Pipeline.handle_sample(edit self, sample: Sample) {
   claim Timeline.admit.calls.size == 1
   claim before write_record(_, record) {
     record.time_ms == sample.time_ms
-      and record.is_valid == (last Timeline.admit(time_ms: sample.time_ms) returned :valid)
+      and last Timeline.admit(time_ms: sample.time_ms) returned :accepted(record.flag, _)
   }
 
   // Its values are the sample's corrected reading, and the filter's output for that.
@@ -187,11 +188,11 @@ fn Pipeline.handle_sample(edit self, sample: Sample) {
       and @log == old @log + [record]
       and record.corrected == to_gravity(corrected_reading(sample, @gain))
       and record.filtered == smoothed(@filter.seen, @timeline.window)
-      and record.is_valid == (@filter.seen.size > @timeline.window)
+      and record.flag == @timeline.latest_flag()
   }
 
   // A valid value is never outside the range of the latest window, and there's no gap in that.
-  claim if is_accepted and @log.last() is some(record) and record.is_valid {
+  claim if is_accepted and @log.last() is some(record) and record.flag is not :invalid {
     first = @log.size - @timeline.window
     first > 0
       and (every i in first..@log.size { not @timeline.has_gap_before(i) })
@@ -219,24 +220,23 @@ fn Pipeline.handle_sample(edit self, sample: Sample) {
 
   claim @handled == old @handled
 
-  verdict = @timeline.admit(sample.time_ms)
-  match verdict {
+  (flag, lapse) = match @timeline.admit(sample.time_ms) {
     :not_later(previous_ms) => return @reject(:not_later(sample.time_ms, previous_ms))
-    :after_gap => {
-      @counts.gaps += 1
-      @filter.restart()
-    }
-    :settling | :valid => {}
+    :accepted(flag, lapse) => (flag, lapse)
+  }
+
+  if lapse?.kind is some(:gap) {
+    @counts.gaps += 1
+    @filter.restart()
   }
 
   corrected = to_gravity(corrected_reading(sample, @gain))
   filtered = @filter.push(corrected)
-  is_valid = verdict is :valid
-  record = Record { time_ms: sample.time_ms, corrected, filtered, is_valid }
+  record = Record { time_ms: sample.time_ms, corrected, filtered, flag }
   write_record(edit @records, record)
   @log = proof_only(@log + [record])
   @counts.records += 1
-  if not is_valid { @counts.invalid += 1 }
+  if flag is :invalid { @counts.invalid += 1 }
   if @rate_check.observe(sample.time_ms) { write_warning(edit @reports, @line_number) }
 }
 
@@ -270,7 +270,7 @@ fn to_gravity(mgal: F64) -> Gravity {
 }
 
 spec fn record_text(record: Record) -> [u8] {
-  flag = if record.is_valid { "valid" } else { "invalid" }
+  flag = record.flag.name
   "{record.time_ms}," + mgal_text(record.corrected) + "," + mgal_text(record.filtered) + ",{flag}\n"
 }
 
@@ -282,7 +282,11 @@ fn write_record(edit output: Output, record: Record) {
   output.add_mgal(record.corrected)
   output.add(",")
   output.add_mgal(record.filtered)
-  output.add(if record.is_valid { ",valid\n" } else { ",invalid\n" })
+  output.add(match record.flag {
+    :invalid => ",invalid\n"
+    :suspect => ",suspect\n"
+    :valid => ",valid\n"
+  })
 }
 
 spec fn report_text(line_number: Int, rejection: Rejection) -> [u8] {

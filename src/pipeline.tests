@@ -118,7 +118,7 @@ test "the longest record and reports fit in the room that's kept for them" {
   var record = Output(1000), late = Output(1000), unreadable = Output(1000), warning = Output(1000)
   time_ms = Int.min_value()
   low = -max_gravity
-  write_record(edit record, Record { time_ms, corrected: low, filtered: low, is_valid: false })
+  write_record(edit record, Record { time_ms, corrected: low, filtered: low, flag: :invalid })
   write_report(edit late, Int.max_value(), :not_later(time_ms, time_ms))
   write_report(edit unreadable, Int.max_value(), :unreadable(each(BadLine.all).message))
   write_warning(edit warning, Int.max_value())

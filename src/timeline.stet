@@ -1,19 +1,65 @@
-// Decides from the timestamps alone which samples are accepted, and which outputs are valid.
+// Decides from the timestamps alone which samples are accepted, which holes are filled, and which
+// outputs are valid.
+import ./bridge { FillCount, count_lost, is_near_period, lost_in }
 import ./lowpass { Length }
+import ./rate_check { Rate }
 
-pub type Verdict =
-  | not_later(previous_ms: Int)
-  | after_gap  // The first sample after a gap.
-  | settling   // The first window since the start or a gap isn't over.
-  | valid
+pub type Flag = invalid | suspect | valid
+
+// A gap or a hole, which began with the accepted sample at `start_ms`.
+pub data Lapse { start_ms: Int, kind: LapseKind }
+pub type LapseKind = gap | filled(lost: FillCount) | unfilled(lost: Size)
+
+pub type Verdict = not_later(previous_ms: Int) | accepted(flag: Flag, lapse: Lapse?)
+
+// How a step between two accepted samples is judged. Without `bridge`, no step is a hole.
+pub data StepRules { max_gap_ms: Size, rate: Rate, bridge: FillCount? = none }
+
+// The samples that a step has lost, which is 0 unless it's a hole.
+pub spec fn StepRules.lost(self, step_ms: Int) -> Int {
+  if @bridge is none or step_ms > @max_gap_ms { 0 } else { lost_in(step_ms, @rate) }
+}
+
+// The values that are made up for a step.
+pub spec fn StepRules.filled(self, step_ms: Int) -> Int {
+  if @bridge is some(most) and @lost(step_ms) <= most { @lost(step_ms) } else { 0 }
+}
+
+// Whether `lapse` is the gap or the hole between two times, or is none if there's neither.
+pub spec fn StepRules.describes(self, lapse: Lapse?, start_ms: Int, end_ms: Int) -> Bool {
+  step_ms = end_ms - start_ms
+  found = lapse else return step_ms <= @max_gap_ms and @lost(step_ms) == 0
+  found.start_ms == start_ms and match found.kind {
+    :gap => step_ms > @max_gap_ms
+    :filled(lost) => lost == @lost(step_ms) and @bridge is some(most) and 1 <= lost <= most
+    :unfilled(lost) => lost == @lost(step_ms) and @bridge is some(most) and lost > most
+  }
+}
+
+fn StepRules.find_lapse(self, start_ms: Int, end_ms: Int) -> Lapse? {
+  require start_ms < end_ms
+  claim @describes(result, start_ms, end_ms)
+
+  // A sample that's on time never ends a hole.
+  claim if is_near_period(end_ms - start_ms, @rate) and result is some(lapse) { lapse.kind is :gap }
+
+  step_ms = i128(end_ms) - i128(start_ms)
+  if step_ms > @max_gap_ms { return Lapse { start_ms, kind: :gap } }
+  most = try @bridge
+  lost = count_lost(Size(step_ms), @rate)
+  if lost == 0 { return none }
+  Lapse { start_ms, kind: if lost <= most { :filled(lost) } else { :unfilled(lost) } }
+}
 
 // `run` counts the samples since the start or the last gap, and stops at one more than a window.
-// `times` is the timestamp of every sample that was accepted.
+// `suspect_left` is the number of places that are left in the latest suspect window. `times` is the
+// timestamp of every sample that was accepted.
 pub type Timeline {
   pub readonly window: Length,
-  pub readonly max_gap_ms: Size,
+  pub readonly rules: StepRules,
   previous_ms: Int? = none,
   run: Size = 0,
+  suspect_left: Size = 0,
   pub readonly times: ProofOnly<List<Int>> = proof_only([]),
 }
   // Accepted samples only ever move forward in time.
@@ -22,10 +68,22 @@ pub type Timeline {
   claim @run <= @window + 1 and @run <= @times.size
   claim every i in @times.size - @run + 1..@times.size { not @has_gap_before(i) }
   claim @run > @window or @run == @times.size or (@run > 0 and @has_gap_before(@times.size - @run))
+  claim @suspect_left < @window
+  claim @suspect_left == 0 or @has_unfilled_hole_before(@times.size + @suspect_left - @window)
+  claim every i in @times.size + @suspect_left - @window + 1..@times.size {
+    not @has_unfilled_hole_before(i)
+  }
 
 // Whether there's a gap between accepted sample `i` and the one before it.
 pub spec fn Timeline.has_gap_before(self, i: Int) -> Bool {
-  0 < i < @times.size and @times[i] - @times[i - 1] > @max_gap_ms
+  0 < i < @times.size and @times[i] - @times[i - 1] > @rules.max_gap_ms
+}
+
+// Whether there's a hole there that has lost too many samples to fill.
+pub spec fn Timeline.has_unfilled_hole_before(self, i: Int) -> Bool {
+  0 < i < @times.size
+    and @rules.bridge is some(most)
+    and @rules.lost(@times[i] - @times[i - 1]) > most
 }
 
 // Whether exactly `count` samples have been accepted since the last gap, or else since the start.
@@ -36,40 +94,49 @@ pub spec fn Timeline.is_last_stretch(self, count: Int) -> Bool {
     and every i in first + 1..@times.size { not @has_gap_before(i) }
 }
 
-pub fn Timeline.new(window: Length, max_gap_ms: Size) -> Timeline {
-  claim result.window == window and result.max_gap_ms == max_gap_ms and result.times.size == 0
+// The latest sample's flag. The first window is invalid, as is each window that starts at a gap,
+// and nothing else is. The rest of each window that starts at an unfilled hole is suspect.
+pub spec fn Timeline.latest_flag(self) -> Flag {
+  first = @times.size - @window
+  if first <= 0 or any i in first..@times.size { @has_gap_before(i) } { return :invalid }
+  if any i in first..@times.size { @has_unfilled_hole_before(i) } { :suspect } else { :valid }
+}
 
-  Timeline { window, max_gap_ms }
+pub fn Timeline.new(window: Length, rules: StepRules) -> Timeline {
+  claim result.window == window and result.rules == rules and result.times.size == 0
+
+  Timeline { window, rules }
 }
 
 pub fn Timeline.admit(edit self, time_ms: Int) -> Verdict {
   claim never allocates
   claim never frees
-  claim @window == old @window and @max_gap_ms == old @max_gap_ms
+  claim @window == old @window and @rules == old @rules
 
   // A sample is rejected exactly when it isn't later than the last, and then it leaves no trace.
   claim (result is :not_later(_)) == ((old @times).last() is some(last) and time_ms <= last)
   claim if result is :not_later(_) { self == old self } else { @times == old @times + [time_ms] }
 
-  // The first window is invalid, as is each window that starts at a gap, and nothing else is.
-  claim if result is not :not_later(_) {
-    (result is :valid)
-      == (@times.size > @window
-        and every i in @times.size - @window..@times.size { not @has_gap_before(i) })
+  claim if result is :accepted(flag, _) { flag == @latest_flag() }
+  claim if result is :accepted(_, lapse) {
+    if (old @times).last() is some(last) {
+      @rules.describes(lapse, last, time_ms)
+    } else {
+      lapse is none
+    }
   }
 
-  claim if result is not :not_later(_) {
-    (result is :after_gap) == @has_gap_before(@times.size - 1)
-  }
-
-  var follows_gap = false
+  var lapse: Lapse? = none
   if @previous_ms is some(previous) {
     if time_ms <= previous { return :not_later(previous) }
-    follows_gap = i128(time_ms) - i128(previous) > @max_gap_ms
+    lapse = @rules.find_lapse(previous, time_ms)
   }
 
-  if follows_gap { @run = 1 } else if @run <= @window { @run += 1 }
+  if lapse?.kind is some(:gap) { @run = 1 } else if @run <= @window { @run += 1 }
+  if lapse?.kind is some(:unfilled(_)) { @suspect_left = @window }
+  is_suspect = @suspect_left > 0
+  if is_suspect { @suspect_left -= 1 }
   @previous_ms = time_ms
   @times = proof_only(@times + [time_ms])
-  if follows_gap { :after_gap } else if @run > @window { :valid } else { :settling }
+  :accepted(if @run <= @window { :invalid } else if is_suspect { :suspect } else { :valid }, lapse)
 }
