@@ -1,4 +1,5 @@
 // The arithmetic of a hole: how many samples it has lost, and which values stand in for them.
+import ./lowpass { LowPass }
 import ./rate_check { Rate }
 import ./sample { Gravity }
 
@@ -39,13 +40,35 @@ pub fn count_lost(step_ms: Size, rate: Rate) -> Size {
   Size((step + 499_999) / 1_000_000 - 1)
 }
 
+spec fn point_between(before: Int, after: Int, position: Int, lost: Int) -> Int {
+  if lost <= 0 { before } else { before + (after - before) * position / (lost + 1) }
+}
+
+// The values that stand in for `lost` samples.
+pub spec fn made_up_values(before: Int, after: Int, lost: Int) -> [Int] {
+  range_list(0, lost).map(at => point_between(before, after, at + 1, lost))
+}
+
 // The value for one of a hole's `lost` samples, counting from 1.
-pub fn made_up_value(before: Gravity, after: Gravity, position: Int, lost: FillCount) -> Gravity {
+fn made_up_value(before: Gravity, after: Gravity, position: Int, lost: FillCount) -> Gravity {
   require 1 <= position <= lost
+  claim result == point_between(before, after, position, lost)
 
   // It's within 1 nGal of its place on the straight line, and never beyond either end.
   claim (result * (lost + 1) - (before * (lost + 1 - position) + after * position)).abs() < lost + 1
   claim min(before, after) <= result <= max(before, after)
 
   before + (after - before) * position / (lost + 1)
+}
+
+// Gives the filter the values for a hole between two corrected values.
+pub fn fill_hole(edit filter: LowPass, before: Gravity, after: Gravity, lost: FillCount) {
+  claim filter.seen == old filter.seen + made_up_values(before, after, lost)
+  claim filter.length == old filter.length
+
+  for at in 0..lost {
+    invariant filter.seen == old filter.seen + made_up_values(before, after, lost)[..at]
+
+    _ = filter.push(made_up_value(before, after, at + 1, lost))
+  }
 }

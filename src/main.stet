@@ -1,4 +1,5 @@
-// gravfilter --length SAMPLES --rate HZ [--max-gap TIME] [--cross-coupling GAIN] [FILE]
+// gravfilter --length SAMPLES --rate HZ [--max-gap TIME] [--cross-coupling GAIN]
+//            [--bridge COUNT] [FILE]
 import cli
 import io
 import sockets
@@ -132,9 +133,10 @@ fn run(edit input: Input, edit pipeline: Pipeline) -> u8 {
   if pipeline.counts.rejected > 0 { 1 } else { 0 }
 }
 
-fn summary(counts: Counts) -> Text {
+fn summary(counts: Counts, is_bridging: Bool) -> Text {
+  bridged = if is_bridging { " filled={counts.filled} suspect={counts.suspect}" } else { "" }
   "gravfilter: records={counts.records} gaps={counts.gaps} invalid={counts.invalid}"
-    + " rejected={counts.rejected}"
+    + " rejected={counts.rejected}{bridged}"
 }
 
 fn main() -> u8 {
@@ -147,7 +149,7 @@ fn main() -> u8 {
     }
   }
 
-  claim before summary(counts) {
+  claim before summary(counts, _) {
     any run(_, finished) returned _ { counts == finished.counts }
   }
 
@@ -168,7 +170,7 @@ fn main() -> u8 {
   (exit_code, received) =
     sockets.until_signal([:int, :term, :hup], forever, () => { run(edit input, edit pipeline) })
 
-  io.print_error(summary(pipeline.counts))
+  io.print_error(summary(pipeline.counts, settings.bridge is not none))
   if received is some(signal) { Signals.exit_with_signal(signal) }
   exit_code
 }

@@ -228,6 +228,231 @@ test "a live stream gets its warning with the sample that ends the tenth step" w
   })
 }
 
+test "a lost sample is made up for the filter, and gets no record" with scenarios {
+  input = """
+    0,100,0,0,0,0,0
+    1000,100,0,0,0,0,0
+    2000,100,0,0,0,0,0
+    3000,104,0,0,0,0,0
+    5000,120,0,0,0,0,0
+    6000,124,0,0,0,0,0
+
+    """
+  with_tool(() => {
+    expect run_command("-n 3 -r 1 --bridge 1", input: input) == CommandResult {
+      stdout: """
+        0,100.000,100.000,invalid
+        1000,100.000,100.000,invalid
+        2000,100.000,100.000,invalid
+        3000,104.000,101.000,valid
+        5000,120.000,112.000,valid
+        6000,124.000,119.000,valid
+
+        """,
+      stderr: "gravfilter: records=6 gaps=0 invalid=3 rejected=0 filled=1 suspect=0\n",
+    }
+  })
+}
+
+test "without --bridge, a hole is closed up in silence" with scenarios {
+  input = """
+    0,100,0,0,0,0,0
+    1000,100,0,0,0,0,0
+    2000,100,0,0,0,0,0
+    3000,104,0,0,0,0,0
+    5000,120,0,0,0,0,0
+    6000,124,0,0,0,0,0
+
+    """
+  with_tool(() => {
+    expect run_command("-n 3 -r 1", input: input) == CommandResult {
+      stdout: """
+        0,100.000,100.000,invalid
+        1000,100.000,100.000,invalid
+        2000,100.000,100.000,invalid
+        3000,104.000,101.000,valid
+        5000,120.000,107.000,valid
+        6000,124.000,117.000,valid
+
+        """,
+      stderr: "gravfilter: records=6 gaps=0 invalid=3 rejected=0\n",
+    }
+  })
+}
+
+test "a longer hole makes a window suspect, and holes in that are filled" with scenarios {
+  input = """
+    0,100,0,0,0,0,0
+    1000,100,0,0,0,0,0
+    2000,100,0,0,0,0,0
+    3000,104,0,0,0,0,0
+    6000,120,0,0,0,0,0
+    8000,136,0,0,0,0,0
+    9000,140,0,0,0,0,0
+    10000,140,0,0,0,0,0
+
+    """
+  with_tool(() => {
+    expect run_command("-n 3 -r 1 --bridge 1", input: input) == CommandResult {
+      stdout: """
+        0,100.000,100.000,invalid
+        1000,100.000,100.000,invalid
+        2000,100.000,100.000,invalid
+        3000,104.000,101.000,valid
+        6000,120.000,107.000,suspect
+        8000,136.000,128.000,suspect
+        9000,140.000,135.000,suspect
+        10000,140.000,139.000,valid
+
+        """,
+      stderr: "gravfilter: records=8 gaps=0 invalid=3 rejected=0 filled=1 suspect=3\n",
+    }
+  })
+}
+
+test "a gap is never filled, but a hole in its invalid window is" with scenarios {
+  input = """
+    0,100,0,0,0,0,0
+    1000,100,0,0,0,0,0
+    2000,100,0,0,0,0,0
+    3000,104,0,0,0,0,0
+    6000,200,0,0,0,0,0
+    8000,216,0,0,0,0,0
+    9000,220,0,0,0,0,0
+    10000,220,0,0,0,0,0
+
+    """
+  with_tool(() => {
+    expect run_command("-n 3 -r 1 -g 2000ms --bridge 5", input: input) == CommandResult {
+      stdout: """
+        0,100.000,100.000,invalid
+        1000,100.000,100.000,invalid
+        2000,100.000,100.000,invalid
+        3000,104.000,101.000,valid
+        6000,200.000,200.000,invalid
+        8000,216.000,208.000,invalid
+        9000,220.000,215.000,invalid
+        10000,220.000,219.000,valid
+
+        """,
+      stderr: "gravfilter: records=8 gaps=1 invalid=6 rejected=0 filled=1 suspect=0\n",
+    }
+  })
+}
+
+test "a garbled sample leaves a hole, which is filled between corrected values" with scenarios {
+  input = """
+    0,100,0,0,0,0,0
+    1000,100,0,0,0,0,0
+    2000,100,0,0,0,0,0
+    3500,104,0,0,0,0,0
+    5001,120,0,0,0,0,0
+    6001,1#4,0,0,0,0,0
+    7501,166,0,0,0,2,1.5
+    10002,196,0,0,0,0,0
+    10003,200,0,0,0,0,0
+
+    """
+  with_tool(() => {
+    expect run_command("-n 3 -r 1 --cross-coupling 10 --bridge 2", input: input) == CommandResult {
+      exit_code: 1,
+      stdout: """
+        0,100.000,100.000,invalid
+        1000,100.000,100.000,invalid
+        2000,100.000,100.000,invalid
+        3500,104.000,101.000,valid
+        5001,120.000,112.000,valid
+        7501,136.000,128.000,valid
+        10002,196.000,176.000,valid
+        10003,200.000,192.000,valid
+
+        """,
+      stderr: "gravfilter: rejected line 6: the reading isn't a number from -10000000 to 10000000\n"
+        + "gravfilter: records=8 gaps=0 invalid=3 rejected=1 filled=4 suspect=0\n",
+    }
+  })
+}
+
+test "--bridge 0 only flags holes, and an invalid record stays invalid" with scenarios {
+  input = """
+    0,50,0,0,0,0,0
+    1000,50,0,0,0,0,0
+    3000,50,0,0,0,0,0
+    4000,50,0,0,0,0,0
+    5000,50,0,0,0,0,0
+    6000,50,0,0,0,0,0
+    8000,50,0,0,0,0,0
+    10000,50,0,0,0,0,0
+    11000,50,0,0,0,0,0
+    12000,50,0,0,0,0,0
+    13000,50,0,0,0,0,0
+    15000,50,0,0,0,0,0
+    18001,70,0,0,0,0,0
+    19001,70,0,0,0,0,0
+    20001,70,0,0,0,0,0
+    21001,70,0,0,0,0,0
+
+    """
+  with_tool(() => {
+    expect run_command("-n 3 -r 1 --bridge 0", input: input) == CommandResult {
+      stdout: """
+        0,50.000,50.000,invalid
+        1000,50.000,50.000,invalid
+        3000,50.000,50.000,invalid
+        4000,50.000,50.000,suspect
+        5000,50.000,50.000,suspect
+        6000,50.000,50.000,valid
+        8000,50.000,50.000,suspect
+        10000,50.000,50.000,suspect
+        11000,50.000,50.000,suspect
+        12000,50.000,50.000,suspect
+        13000,50.000,50.000,valid
+        15000,50.000,50.000,suspect
+        18001,70.000,70.000,invalid
+        19001,70.000,70.000,invalid
+        20001,70.000,70.000,invalid
+        21001,70.000,70.000,valid
+
+        """,
+      stderr: "gravfilter: records=16 gaps=1 invalid=6 rejected=0 filled=0 suspect=7\n",
+    }
+  })
+}
+
+test "a step that's less than 1 ms from the period isn't a hole" with scenarios {
+  input = """
+    0,100,0,0,0,0,0
+    1,100,0,0,0,0,0
+    2,100,0,0,0,0,0
+    3,104,0,0,0,0,0
+    5,120,0,0,0,0,0
+    8,150,0,0,0,0,0
+
+    """
+  with_tool(() => {
+    expect run_command("-n 3 -r 900 --bridge 1000", input: input) == CommandResult {
+      stdout: """
+        0,100.000,100.000,invalid
+        1,100.000,100.000,invalid
+        2,100.000,100.000,invalid
+        3,104.000,101.000,valid
+        5,120.000,107.000,valid
+        8,150.000,140.000,valid
+
+        """,
+      stderr: "gravfilter: records=6 gaps=0 invalid=3 rejected=0 filled=2 suspect=0\n",
+    }
+  })
+}
+
+test "--bridge only takes a whole number from 0 to 1000" with scenarios {
+  count = each("1001", "-1", "1.5", "1e2", "2s", "all", "", "99999999999999999999")
+  with_tool(() => {
+    outcome = run_command("-n 3 -r 1 --bridge {count}", input: "0,100,0,0,0,0,0\n")
+    expect outcome.exit_code == 2 and outcome.stdout == "" and outcome.stderr.contains("--bridge")
+  })
+}
+
 test "a wrong setting or a missing file stops it before it starts" with scenarios {
   (arguments, complaint) = each(
     ("-r 1", "--length is needed"),

@@ -1,5 +1,6 @@
 // The command line.
 import cli
+import ./bridge { FillCount }
 import ./corrections { CouplingGain }
 import ./lowpass { Length }
 import ./pipeline { Settings }
@@ -7,7 +8,7 @@ import ./rate_check { Rate }
 
 // Corrects and filters marine gravity samples, from FILE or standard input.
 // Reads:  time_ms,reading_mgal,heading_deg,speed_knots,latitude_deg,horizontal_m/s2,vertical_m/s2
-// Writes: time_ms,corrected_mgal,filtered_mgal,valid|invalid
+// Writes: time_ms,corrected_mgal,filtered_mgal,valid|invalid|suspect
 pub data Options {
   file: cli.FileOrDash?,
   length: Length,      // the filter's length, in samples
@@ -15,6 +16,7 @@ pub data Options {
   max_gap: Duration?,  // the longest tolerated time between samples (default: the filter's length)
   // the meter's error in mGal, with both accelerations at 1 m/s2
   cross_coupling: CouplingGain = 1.0,
+  bridge: FillCount?,  // fill in up to COUNT lost samples in a row, and flag longer holes
 }
 
 pub Options is cli.Cli {
@@ -22,7 +24,8 @@ pub Options is cli.Cli {
   length as "-n --length SAMPLES",
   rate as "-r --rate HZ",
   max_gap as "-g --max-gap TIME",
-  cross_coupling as "--cross-coupling GAIN"
+  cross_coupling as "--cross-coupling GAIN",
+  bridge as "--bridge COUNT"
 }
 
 pub table BadGap | message: LogLine {
@@ -70,6 +73,7 @@ pub fn Options.settings(self) -> Settings {
     result.length == @length and result.rate == @rate and identical(result.gain, @cross_coupling)
   }
 
+  claim if succeeds { result.bridge == @bridge }
   claim if succeeds { not outlasts_filter(result.max_gap_ms, @length, @rate) }
   claim if succeeds { not is_on_time(result.max_gap_ms + 1, @rate) }
   claim if succeeds and @max_gap is some(gap) { result.max_gap_ms == gap.ms() }
@@ -81,7 +85,7 @@ pub fn Options.settings(self) -> Settings {
     fail cli.invalid("gravfilter", problem.message)
   }
 
-  Settings { length: @length, rate: @rate, max_gap_ms, gain: @cross_coupling }
+  Settings { length: @length, rate: @rate, max_gap_ms, gain: @cross_coupling, bridge: @bridge }
 }
 
 test "the limit is the filter's length in time, unless a shorter one is set" {

@@ -1,5 +1,6 @@
 // The whole path from a line of input to its record, or to the report of why it was rejected. It
 // uses no port, and only `new` allocates.
+import ./bridge { FillCount, fill_hole, made_up_values }
 import ./corrections { CouplingGain, corrected_reading }
 import ./lines { Line, Lines }
 import ./lowpass { Length, LowPass, smoothed }
@@ -12,8 +13,22 @@ import ./timeline { Flag, StepRules, Timeline }
 const output_bytes = 1 << 16
 const max_entry_bytes = 160  // No record, report or warning is longer.
 
-pub data Settings { length: Length, rate: Rate, max_gap_ms: Size, gain: CouplingGain }
-pub data Counts { records: Int = 0, gaps: Int = 0, invalid: Int = 0, rejected: Int = 0 }
+pub data Settings {
+  length: Length,
+  rate: Rate,
+  max_gap_ms: Size,
+  gain: CouplingGain,
+  bridge: FillCount? = none,
+}
+
+pub data Counts {
+  records: Int = 0,
+  gaps: Int = 0,
+  invalid: Int = 0,
+  rejected: Int = 0,
+  filled: Int = 0,
+  suspect: Int = 0,
+}
 
 type Record { time_ms: Int, corrected: Gravity, filtered: Gravity, flag: Flag }
 type Rejection = unreadable(Str) | not_later(time_ms: Int, previous_ms: Int)
@@ -31,6 +46,7 @@ pub type Pipeline {
   timeline: Timeline,
   rate_check: RateCheck,
   filter: LowPass,
+  last_corrected: Gravity = 0,
   line_number: Int = 0,
   pub readonly counts: Counts = Counts {},
   pub readonly records: Output,
@@ -47,17 +63,17 @@ pub type Pipeline {
   // The rate is checked against the accepted samples, and no others.
   claim @rate_check.times == @timeline.times
 
-  // The filter has had the values since the last gap, each just once, and no others.
+  // The filter has had the values since the last gap, with its holes filled, and no others.
   claim @filter.length == @timeline.window
-  claim @timeline.is_last_stretch(@filter.seen.size)
-  claim every i, value in @filter.seen {
-    value == @log[@log.size - @filter.seen.size + i].corrected
-  }
+  claim @filter.seen == filter_input(@log, @timeline.rules)
+  claim if @log.last() is some(record) { @last_corrected == record.corrected }
 
-  // The counts are those of the records that were made, and of the gaps between them.
+  // The counts are those of the records that were made, and of the gaps and holes between them.
   claim @counts.records == @log.size and @counts.rejected >= 0
   claim @counts.invalid == @log.count(record => record.flag is :invalid)
+  claim @counts.suspect == @log.count(record => record.flag is :suspect)
   claim @counts.gaps == gap_count(@timeline.times, @timeline.rules.max_gap_ms)
+  claim @counts.filled == filled_count(@timeline.times, @timeline.rules)
 
   // The settings never change.
   claim every method { @has_settings_of(old self) }
@@ -79,6 +95,24 @@ spec fn gap_count(times: [Int], max_gap_ms: Int) -> Int {
   gap_count(times[..times.size - 1], max_gap_ms) + if step_ms > max_gap_ms { 1 } else { 0 }
 }
 
+spec fn filled_count(times: [Int], rules: StepRules) -> Int {
+  if times.size < 2 { return 0 }
+  step_ms = times[times.size - 1] - times[times.size - 2]
+  filled_count(times[..times.size - 1], rules) + rules.filled(step_ms)
+}
+
+// The records' corrected values since the last gap or the start, with the made-up ones among them.
+spec fn filter_input(log: [Record], rules: StepRules) -> [Int] {
+  latest = log.last() else return []
+  earlier = log[..log.size - 1]
+  previous = earlier.last() else return [latest.corrected]
+  step_ms = latest.time_ms - previous.time_ms
+  if step_ms > rules.max_gap_ms { return [latest.corrected] }
+  filter_input(earlier, rules)
+    + made_up_values(previous.corrected, latest.corrected, rules.filled(step_ms))
+    + [latest.corrected]
+}
+
 // Whether each line but the blank ones and the comments is counted as one record or one rejection.
 pub spec fn Pipeline.counts_every_line(self) -> Bool {
   @counts.records + @counts.rejected
@@ -93,10 +127,17 @@ pub fn Pipeline.new(settings: Settings) -> Pipeline {
   claim result.is_new()
   claim result.timeline.window == settings.length
     and result.timeline.rules.max_gap_ms == settings.max_gap_ms
+    and result.timeline.rules.rate == settings.rate
+    and result.timeline.rules.bridge == settings.bridge
     and result.rate_check.rate == settings.rate
     and identical(result.gain, settings.gain)
 
-  rules = StepRules { max_gap_ms: settings.max_gap_ms, rate: settings.rate }
+  rules = StepRules {
+    max_gap_ms: settings.max_gap_ms,
+    rate: settings.rate,
+    bridge: settings.bridge,
+  }
+
   Pipeline {
     gain: settings.gain,
     timeline: Timeline(settings.length, rules),
@@ -191,7 +232,7 @@ fn Pipeline.handle_sample(edit self, sample: Sample) {
       and record.flag == @timeline.latest_flag()
   }
 
-  // A valid value is never outside the range of the latest window, and there's no gap in that.
+  // A valid or suspect value is never outside the range of the latest window, which has no gap.
   claim if is_accepted and @log.last() is some(record) and record.flag is not :invalid {
     first = @log.size - @timeline.window
     first > 0
@@ -225,18 +266,29 @@ fn Pipeline.handle_sample(edit self, sample: Sample) {
     :accepted(flag, lapse) => (flag, lapse)
   }
 
-  if lapse?.kind is some(:gap) {
-    @counts.gaps += 1
-    @filter.restart()
+  corrected = to_gravity(corrected_reading(sample, @gain))
+  if lapse is some(found) {
+    match found.kind {
+      :gap => {
+        @counts.gaps += 1
+        @filter.restart()
+      }
+      :filled(lost) => {
+        @counts.filled += lost
+        fill_hole(edit @filter, @last_corrected, corrected, lost)
+      }
+      :unfilled(_) => {}
+    }
   }
 
-  corrected = to_gravity(corrected_reading(sample, @gain))
   filtered = @filter.push(corrected)
+  @last_corrected = corrected
   record = Record { time_ms: sample.time_ms, corrected, filtered, flag }
   write_record(edit @records, record)
   @log = proof_only(@log + [record])
   @counts.records += 1
   if flag is :invalid { @counts.invalid += 1 }
+  if flag is :suspect { @counts.suspect += 1 }
   if @rate_check.observe(sample.time_ms) { write_warning(edit @reports, @line_number) }
 }
 
@@ -249,6 +301,7 @@ pub spec fn Pipeline.has_only_rejected(self, earlier: Pipeline) -> Bool {
     and @timeline == earlier.timeline
     and @rate_check == earlier.rate_check
     and @filter == earlier.filter
+    and @last_corrected == earlier.last_corrected
     and @records == earlier.records
 }
 

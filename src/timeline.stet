@@ -86,14 +86,6 @@ pub spec fn Timeline.has_unfilled_hole_before(self, i: Int) -> Bool {
     and @rules.lost(@times[i] - @times[i - 1]) > most
 }
 
-// Whether exactly `count` samples have been accepted since the last gap, or else since the start.
-pub spec fn Timeline.is_last_stretch(self, count: Int) -> Bool {
-  first = @times.size - count
-  0 <= first <= @times.size
-    and (first == 0 or @has_gap_before(first))
-    and every i in first + 1..@times.size { not @has_gap_before(i) }
-}
-
 // The latest sample's flag. The first window is invalid, as is each window that starts at a gap,
 // and nothing else is. The rest of each window that starts at an unfilled hole is suspect.
 pub spec fn Timeline.latest_flag(self) -> Flag {
