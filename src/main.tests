@@ -249,7 +249,8 @@ test "a lost sample is made up for the filter, and gets no record" with scenario
         6000,124.000,119.000,valid
 
         """,
-      stderr: "gravfilter: records=6 gaps=0 invalid=3 rejected=0 filled=1 suspect=0\n",
+      stderr: "gravfilter: line 5: lost 1 between 3000 and 5000, filled\n"
+        + "gravfilter: records=6 gaps=0 invalid=3 rejected=0 filled=1 suspect=0\n",
     }
   })
 }
@@ -305,7 +306,9 @@ test "a longer hole makes a window suspect, and holes in that are filled" with s
         10000,140.000,139.000,valid
 
         """,
-      stderr: "gravfilter: records=8 gaps=0 invalid=3 rejected=0 filled=1 suspect=3\n",
+      stderr: "gravfilter: line 5: lost 2 between 3000 and 6000, not filled\n"
+        + "gravfilter: line 6: lost 1 between 6000 and 8000, filled\n"
+        + "gravfilter: records=8 gaps=0 invalid=3 rejected=0 filled=1 suspect=3\n",
     }
   })
 }
@@ -335,7 +338,9 @@ test "a gap is never filled, but a hole in its invalid window is" with scenarios
         10000,220.000,219.000,valid
 
         """,
-      stderr: "gravfilter: records=8 gaps=1 invalid=6 rejected=0 filled=1 suspect=0\n",
+      stderr: "gravfilter: line 5: gap between 3000 and 6000\n"
+        + "gravfilter: line 6: lost 1 between 6000 and 8000, filled\n"
+        + "gravfilter: records=8 gaps=1 invalid=6 rejected=0 filled=1 suspect=0\n",
     }
   })
 }
@@ -367,7 +372,10 @@ test "a garbled sample leaves a hole, which is filled between corrected values" 
         10003,200.000,192.000,valid
 
         """,
-      stderr: "gravfilter: rejected line 6: the reading isn't a number from -10000000 to 10000000\n"
+      stderr: "gravfilter: line 5: lost 1 between 3500 and 5001, filled\n"
+        + "gravfilter: rejected line 6: the reading isn't a number from -10000000 to 10000000\n"
+        + "gravfilter: line 7: lost 1 between 5001 and 7501, filled\n"
+        + "gravfilter: line 8: lost 2 between 7501 and 10002, filled\n"
         + "gravfilter: records=8 gaps=0 invalid=3 rejected=1 filled=4 suspect=0\n",
     }
   })
@@ -414,7 +422,12 @@ test "--bridge 0 only flags holes, and an invalid record stays invalid" with sce
         21001,70.000,70.000,valid
 
         """,
-      stderr: "gravfilter: records=16 gaps=1 invalid=6 rejected=0 filled=0 suspect=7\n",
+      stderr: "gravfilter: line 3: lost 1 between 1000 and 3000, not filled\n"
+        + "gravfilter: line 7: lost 1 between 6000 and 8000, not filled\n"
+        + "gravfilter: line 8: lost 1 between 8000 and 10000, not filled\n"
+        + "gravfilter: line 12: lost 1 between 13000 and 15000, not filled\n"
+        + "gravfilter: line 13: gap between 15000 and 18001\n"
+        + "gravfilter: records=16 gaps=1 invalid=6 rejected=0 filled=0 suspect=7\n",
     }
   })
 }
@@ -440,7 +453,27 @@ test "a step that's less than 1 ms from the period isn't a hole" with scenarios 
         8,150.000,140.000,valid
 
         """,
-      stderr: "gravfilter: records=6 gaps=0 invalid=3 rejected=0 filled=2 suspect=0\n",
+      stderr: "gravfilter: line 6: lost 2 between 5 and 8, filled\n"
+        + "gravfilter: records=6 gaps=0 invalid=3 rejected=0 filled=2 suspect=0\n",
+    }
+  })
+}
+
+test "a live stream gets each hole's report at once, and the warning after it" with scenarios {
+  with_tool(() => {
+    process = start_command("-n 2400 -r 1 --bridge 1")
+    process.type_text("# head\n0,5,0,0,0,0,0\n")
+    var reports = ""
+    for step in 1..=10 {
+      (start, end) = (2000 * (step - 1), 2000 * step)
+      process.type_text("{end},5,0,0,0,0,0\n")
+      reports.add("gravfilter: line {step + 2}: lost 1 between {start} and {end}, filled\n")
+      if step == 10 {
+        reports.add("gravfilter: line 12: the timestamps don't match --rate\n")
+      }
+
+      expect becomes_true(1s, () => process.stdout().lines().size == step + 1)
+      expect process.stderr() == reports
     }
   })
 }

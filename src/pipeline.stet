@@ -8,10 +8,10 @@ import ./output { Output, mgal_text }
 import ./parse { is_blank_or_comment, is_skipped, parse_sample }
 import ./rate_check { Rate, RateCheck }
 import ./sample { Gravity, Sample, max_gravity }
-import ./timeline { Flag, StepRules, Timeline }
+import ./timeline { Flag, Lapse, StepRules, Timeline }
 
 const output_bytes = 1 << 16
-const max_entry_bytes = 160  // No record, report or warning is longer.
+const max_entry_bytes = 256  // No line adds more to either output, even with the warning.
 
 pub data Settings {
   length: Length,
@@ -212,7 +212,7 @@ fn Pipeline.handle_line(edit self, line: Line) {
 fn Pipeline.handle_sample(edit self, sample: Sample) {
   spec is_accepted = (old @timeline).times.last() is not some(last) or sample.time_ms > last
 
-  // A sample gets either one record or one report.
+  // A sample gets either one record or one report of its rejection.
   claim write_record.calls.size == if is_accepted { 1 } else { 0 }
   claim write_report.calls.size == if is_accepted { 0 } else { 1 }
 
@@ -250,13 +250,13 @@ fn Pipeline.handle_sample(edit self, sample: Sample) {
   claim if not is_accepted { @has_only_rejected(old self) }
   claim if is_accepted { @counts.rejected == old @counts.rejected }
 
-  // An accepted sample adds the warning if that's due, and nothing else, to the reports.
+  // An accepted sample reports the hole or the gap that it ends, then the warning if that's due,
+  // and nothing else.
   claim if is_accepted {
-    if @rate_check.is_warning_due() {
-      @reports.extends(old @reports, warning_text(@line_number))
-    } else {
-      @reports == old @reports
-    }
+    previous_ms = (old @timeline).times.last() else sample.time_ms
+    report = step_text(@line_number, @timeline.rules, previous_ms, sample.time_ms)
+    warning = if @rate_check.is_warning_due() { warning_text(@line_number) } else { [] }
+    @reports.extends(old @reports, report + warning)
   }
 
   claim @handled == old @handled
@@ -268,6 +268,10 @@ fn Pipeline.handle_sample(edit self, sample: Sample) {
 
   corrected = to_gravity(corrected_reading(sample, @gain))
   if lapse is some(found) {
+    if @timeline.rules.bridge is not none {
+      write_lapse(edit @reports, @line_number, found, sample.time_ms)
+    }
+
     match found.kind {
       :gap => {
         @counts.gaps += 1
@@ -366,6 +370,42 @@ fn write_report(edit output: Output, line_number: Int, rejection: Rejection) {
   }
 
   output.add("\n")
+}
+
+// The report that a step draws, which is empty unless it's a hole or a gap and `--bridge` is set.
+spec fn step_text(line_number: Int, rules: StepRules, start_ms: Int, end_ms: Int) -> [u8] {
+  most = rules.bridge else return []
+  lost = rules.lost(end_ms - start_ms)
+  if end_ms - start_ms > rules.max_gap_ms {
+    "gravfilter: line {line_number}: gap between {start_ms} and {end_ms}\n"
+  } else if lost > most {
+    "gravfilter: line {line_number}: lost {lost} between {start_ms} and {end_ms}, not filled\n"
+  } else if lost > 0 {
+    "gravfilter: line {line_number}: lost {lost} between {start_ms} and {end_ms}, filled\n"
+  } else {
+    []
+  }
+}
+
+fn write_lapse(edit output: Output, line_number: Int, lapse: Lapse, end_ms: Int) {
+  output.add("gravfilter: line ")
+  output.add_int(line_number)
+  output.add(if lapse.kind is :gap { ": gap" } else { ": lost " })
+  match lapse.kind {
+    :gap => {}
+    :filled(lost) => output.add_int(lost)
+    :unfilled(lost) => output.add_int(lost)
+  }
+
+  output.add(" between ")
+  output.add_int(lapse.start_ms)
+  output.add(" and ")
+  output.add_int(end_ms)
+  output.add(match lapse.kind {
+    :gap => "\n"
+    :filled(_) => ", filled\n"
+    :unfilled(_) => ", not filled\n"
+  })
 }
 
 spec fn warning_text(line_number: Int) -> [u8] {

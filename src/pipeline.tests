@@ -1,4 +1,5 @@
 import ./parse { BadLine }
+import ./timeline { LapseKind }
 
 type Run { records: Text = "", reports: Text = "", counts: Counts = Counts {} }
 
@@ -114,6 +115,14 @@ test "nothing is lost when the records or the reports fill their buffer" {
   expect outcome.reports.lines().size == (copies - 1) * times.size
 }
 
+test "nothing is lost when the reports of holes fill their buffer" {
+  times = List.filled_by(3000, i => Int.min_value() + 20 * i)
+  settings = Settings { ..two_samples, bridge: each(0, 1) }
+  outcome = run(settings, times.map(time => "{time},5,0,0,0,0,0\n").join(""))
+  expect outcome.records.lines().filter_map(line => line.cut(',').0.to_int()) == times
+  expect outcome.reports.count("lost 1 between") == times.size - 1
+}
+
 test "the longest record and reports fit in the room that's kept for them" {
   var record = Output(1000), late = Output(1000), unreadable = Output(1000), warning = Output(1000)
   time_ms = Int.min_value()
@@ -121,6 +130,10 @@ test "the longest record and reports fit in the room that's kept for them" {
   write_record(edit record, Record { time_ms, corrected: low, filtered: low, flag: :invalid })
   write_report(edit late, Int.max_value(), :not_later(time_ms, time_ms))
   write_report(edit unreadable, Int.max_value(), :unreadable(each(BadLine.all).message))
+
+  // One line can draw both of these.
+  kind = each(LapseKind.gap, :filled(1000), :unfilled(1 << 56))
+  write_lapse(edit warning, Int.max_value(), Lapse { start_ms: time_ms, kind }, time_ms)
   write_warning(edit warning, Int.max_value())
   expect [record, late, unreadable, warning].all(output => output.pending().size <= max_entry_bytes)
 }
