@@ -2,6 +2,7 @@
 import system { Disk, FakeDisk, FakeLog, FakeStdin, FakeStdout }
 import unix { FakeStderr, SignalKind }
 import server/scenarios { CommandResult, becomes_true, run_command, start_command, write_file }
+import ./lowpass { LowPass }
 import ./pipeline { Settings }
 
 const survey_line = "0,100,0,0,0,0,0\n1000,200,0,0,0,2,3\n2000,300,90,10,60,0,0\n"
@@ -755,6 +756,93 @@ test "the warning comes once, at the first ten steps in a row that are too short
       == warnings.first_items(1).join("\n")
     expect outcome.stdout.lines().size == steps.size + 1
     expect outcome.stderr.ends_with(" rejected={rejected}\n")
+    expect outcome.exit_code == if rejected > 0 { 1 } else { 0 }
+  })
+}
+
+type BridgedLength = Int where 1 <= it <= 7
+type SmallCount = Int where 0 <= it <= 4
+
+// At 10 Hz, a step is up to six periods, and is off by nothing, 49 ms, 50 ms or 51 ms.
+type Periods = Int where 1 <= it <= 6
+
+table Wander | ms: Int {
+  exact      | 0
+  under_half | 49
+  half       | 50
+  over_half  | 51
+  early      | -49
+}
+
+data Arrival { periods: Periods, wander: Wander, reading: u8, filler: Filler }
+type Arrivals = List<Arrival> where it.size <= 40
+
+// The model is written from the ticket's words. It fills the holes by hand, and gives the values to
+// a new filter. Each reading is a multiple of 60 mGal, so the made-up values are whole numbers.
+test "a bridged run matches a plain model" (
+  length: BridgedLength,
+  count: SmallCount,
+  arrivals: Arrivals,
+) with scenarios {
+  var lines = List<Text>(), reports = "", time = 0, previous = 0, rejected = 0, filled = 0
+  var values = List<Int>(), gap_ends = List<Int>(), hole_ends = List<Int>()
+  var records = ""
+  for at, arrival in arrivals {
+    step = 100 * arrival.periods + arrival.wander.ms
+    lost = arrival.periods - if arrival.wander is :over_half { 0 } else { 1 }
+    reading = 60 * Int(arrival.reading)
+    time += step
+    lines.push("{time},{reading},0,0,0,0,0")
+    (line, sides) = ("gravfilter: line {lines.size}", "between {time - step} and {time}")
+    if at > 0 and step > 100 * length {
+      gap_ends.push(at)
+      values.clear()
+      reports.add("{line}: gap {sides}\n")
+    } else if at > 0 and lost > count {
+      hole_ends.push(at)
+      reports.add("{line}: lost {lost} {sides}, not filled\n")
+    } else if at > 0 and lost > 0 {
+      for place in 1..=lost {
+        values.push(previous + place * ((reading - previous) / (lost + 1)))
+      }
+
+      filled += lost
+      reports.add("{line}: lost {lost} {sides}, filled\n")
+    }
+
+    values.push(reading)
+    previous = reading
+    var filter = LowPass(length), filtered = 0
+    for value in values { filtered = filter.push(value * 1_000_000) }
+    flag = if at < length or gap_ends.any(first => at < first + length) {
+      "invalid"
+    } else if hole_ends.any(first => at < first + length) {
+      "suspect"
+    } else {
+      "valid"
+    }
+
+    microgal = (filtered + 500) / 1000
+    records.add("{time},{reading}.000,{microgal / 1000}.{(microgal % 1000).zero_pad(3)},{flag}\n")
+    match arrival.filler {
+      :nothing => {}
+      :comment => lines.push("# note")
+      :garbage => lines.push("{time + 100},?")
+      :earlier => lines.push("{time - 100},5,0,0,0,0,0")
+    }
+
+    if arrival.filler is :garbage | :earlier { rejected += 1 }
+  }
+
+  with_tool(() => {
+    input = lines.map(line => "{line}\n").join("")
+    outcome = run_command("-n {length} -r 10 --bridge {count}", input: input)
+    expect outcome.stdout == records
+    expect outcome.stderr.lines().filter(line => line.contains("between")) == reports.lines()
+    expect outcome.stderr.ends_with(
+      "gravfilter: records={arrivals.size} gaps={gap_ends.size} invalid={records.count("invalid")}"
+        + " rejected={rejected} filled={filled} suspect={records.count("suspect")}\n"
+    )
     expect outcome.exit_code == if rejected > 0 { 1 } else { 0 }
   })
 }

@@ -1,3 +1,4 @@
+import math { tau }
 import ./parse { BadLine }
 import ./timeline { LapseKind }
 
@@ -149,4 +150,43 @@ test "a damaged line gets one record or one report" (position: u8, byte: u8) {
   line[position % line.size] = byte
   outcome = run(two_samples, "{line.utf8_lossy()}\n")
   expect outcome.records.lines().size + outcome.reports.lines().size == 1
+}
+
+test "samples that come on time give the same records with --bridge" (
+  rate: Rate,
+  bridge: FillCount,
+  samples: List<(u8, Bool)>,
+) {
+  // Each step is the period, rounded up or down.
+  (shortest_ms, longest_ms) = (1_000_000 / rate.units, Int(1_000_000).ceil_div(rate.units))
+  var input = "", time = 0
+  for (reading, is_rounded_up) in samples {
+    time += if is_rounded_up { longest_ms } else { shortest_ms }
+    input.add("{time},{reading},0,0,0,0,0\n")
+  }
+
+  settings = Settings { length: 3, rate, max_gap_ms: 3_000_000 / rate.units, gain: 1.0 }
+  expect run(Settings { ..settings, bridge }, input) == run(settings, input)
+}
+
+test "filling one lost sample in 1,000 keeps the swell out of the valid records" {
+  var input = ""
+  for at in 0..6000 {
+    swell = 100_000.0 * (tau * F64(at) / 83.0).sin()
+    if at % 1000 != 999 { input.add("{100 * at},{swell.to_fixed(3)},0,0,0,0,0\n") }
+  }
+
+  settings = Settings { length: 2400, rate: 10, max_gap_ms: 240_000, gain: 1.0 }
+  expect worst_valid_value(run(settings, input)) > 50.0
+  expect worst_valid_value(run(Settings { ..settings, bridge: 1 }, input)) < 1.0
+}
+
+fn worst_valid_value(outcome: Run) -> F64 {
+  var worst = 0.0
+  for record in outcome.records.lines().filter(line => line.ends_with(",valid")) {
+    filtered = record.split(',').get(2)?.to_float() else panic("the third field is a number")
+    worst = max(worst, filtered.abs())
+  }
+
+  worst
 }

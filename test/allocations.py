@@ -19,7 +19,7 @@ from subprocess import DEVNULL, PIPE
 PROGRAM_CALLS = r"rt\.caller_of_here_(allocate|free|reserve|add_room|append_zeros)"
 ALL_CALLS = PROGRAM_CALLS + r"|jump\.own\."
 CALLGRIND = ["valgrind", "--tool=callgrind", "--compress-strings=no", "--callgrind-out-file=calls"]
-COMMAND = [*CALLGRIND, "--log-file=valgrind.log", os.environ["PROGRAM"], "-n", "2", "-r", "1"]
+COMMAND = [*CALLGRIND, "--log-file=valgrind.log", os.environ["PROGRAM"]]
 RECORDS_PER_BURST = 3
 
 
@@ -50,9 +50,10 @@ def allocator_calls(process, bursts, names):
     return counts
 
 
-def start(*arguments, **streams):
+def start(*arguments, options="-n 2 -r 1", **streams):
+    command = [*COMMAND, *options.split(), *arguments]
     with open("errors", "w") as errors:
-        return subprocess.Popen([*COMMAND, *arguments], stderr=errors, text=True, **streams)
+        return subprocess.Popen(command, stderr=errors, text=True, **streams)
 
 
 def replay(bursts):
@@ -66,6 +67,16 @@ def replay(bursts):
         time.sleep(0.1)
 
     # The runtime allocates when a read misses the system's cache, which a test can't rule out.
+    return allocator_calls(process, bursts, PROGRAM_CALLS)
+
+
+def bridged(bursts):
+    """Reads a file whose bursts each have a filled hole, an unfilled one and a line to reject."""
+    with open("line.csv", "w") as file:
+        for number in range(bursts):
+            file.writelines(f"{10_000 * number + ms},{ms},0,0,0,0,0\n" for ms in (0, 200, 700, 700))
+
+    process = start("line.csv", options="-n 5 -r 10 --bridge 1", stdin=DEVNULL, stdout=DEVNULL)
     return allocator_calls(process, bursts, PROGRAM_CALLS)
 
 
@@ -99,7 +110,12 @@ if not shutil.which("valgrind"):
     sys.exit(0)
 
 # Both summaries of a pair have numbers of the same lengths, so they take the same memory to format.
-PAIRS = [(replay, 11_000, 33_000), (standard_input, 500, 999), (named_pipe, 500, 999)]
+PAIRS = [
+    (replay, 11_000, 33_000),
+    (bridged, 11_000, 33_000),
+    (standard_input, 500, 999),
+    (named_pipe, 500, 999),
+]
 for run, few, many in PAIRS:
     short, long = run(few), run(many)
     assert short == long, (run.__name__, short, long)

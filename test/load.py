@@ -61,6 +61,25 @@ def the_longest_filter_takes_the_largest_values():
     assert run.stdout.endswith(f"\n1000001,{gravity:.3f},{gravity:.3f},valid\n")
 
 
+def the_longest_filter_bridges_the_longest_holes_between_the_largest_values():
+    count = 3000  # That fills the filter three times.
+    times = [-(2**63) + 1001 * at for at in range(count)]
+    with open("line.csv", "w") as file:
+        for at, time_ms in enumerate(times):
+            sign = (-1) ** at
+            file.write(f"{time_ms},{sign * 10**7},0,0,0,100,{-sign * 100}\n")
+
+    options = ["-n", "1000000", "-r", "1000", "--cross-coupling", "1000", "--bridge", "1000"]
+    run = subprocess.run([PROGRAM, *options, "line.csv"], check=True, **PIPES)
+    assert run.stderr.count(": lost 1000 between ") == count - 1
+    assert run.stderr.endswith(f" rejected=0 filled={1000 * (count - 1)} suspect=0\n")
+
+    # The filled values zigzag evenly about zero, so they cancel.
+    assert run.stdout.count("\n") == count
+    assert run.stdout.endswith(f"\n{times[-1]},-20000000.000,0.000,invalid\n"), run.stdout[-99:]
+
+
 a_stalled_disk_costs_no_memory_and_no_samples()
 a_signal_during_a_stall_loses_no_accepted_sample()
 the_longest_filter_takes_the_largest_values()
+the_longest_filter_bridges_the_longest_holes_between_the_largest_values()
