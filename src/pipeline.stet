@@ -209,7 +209,8 @@ fn Pipeline.handle_line(edit self, line: Line) {
   @handle_sample(sample)
 }
 
-fn Pipeline.handle_sample(edit self, sample: Sample) {
+// This and `write_record` are too long to be inlined unasked, which would cost a replay 3%.
+inline fn Pipeline.handle_sample(edit self, sample: Sample) {
   spec is_accepted = (old @timeline).times.last() is not some(last) or sample.time_ms > last
 
   // A sample gets either one record or one report of its rejection.
@@ -331,7 +332,7 @@ spec fn record_text(record: Record) -> [u8] {
   "{record.time_ms}," + mgal_text(record.corrected) + "," + mgal_text(record.filtered) + ",{flag}\n"
 }
 
-fn write_record(edit output: Output, record: Record) {
+inline fn write_record(edit output: Output, record: Record) {
   claim output.extends(old output, record_text(record))
 
   output.add_int(record.time_ms)
