@@ -46,6 +46,8 @@ spec fn point_between(before: Int, after: Int, position: Int, lost: Int) -> Int 
 
 // The values that stand in for `lost` samples.
 pub spec fn made_up_values(before: Int, after: Int, lost: Int) -> [Int] {
+  claim every value in result { min(before, after) <= value <= max(before, after) }
+
   range_list(0, lost).map(at => point_between(before, after, at + 1, lost))
 }
 

@@ -3,12 +3,16 @@
 import ./bridge { FillCount, fill_hole, made_up_values }
 import ./corrections { CouplingGain, corrected_reading }
 import ./lines { Line, Lines }
-import ./lowpass { Length, LowPass, smoothed }
+import ./lowpass {
+  Length, LowPass, end_alike, ends_within, smoothed, smoothed_forgets, smoothed_is_within,
+}
 import ./output { Output, mgal_text }
 import ./parse { is_blank_or_comment, is_skipped, parse_sample }
 import ./rate_check { Rate, RateCheck }
 import ./sample { Gravity, Sample, max_gravity }
 import ./timeline { Flag, Lapse, StepRules, Timeline }
+
+part proofs/pipeline
 
 const output_bytes = 1 << 16
 const max_entry_bytes = 256  // No line adds more to either output, even with the warning.
@@ -236,15 +240,32 @@ inline fn Pipeline.handle_sample(edit self, sample: Sample) {
   // A valid or suspect value is never outside the range of the latest window, which has no gap.
   claim if is_accepted and @log.last() is some(record) and record.flag is not :invalid {
     first = @log.size - @timeline.window
-    first > 0
-      and (every i in first..@log.size { not @timeline.has_gap_before(i) })
-      and every low: Gravity {
-        every high: Gravity {
-          if every i in first..@log.size { low <= @log[i].corrected <= high } {
-            low <= record.filtered <= high
-          }
+    first > 0 and every i in first..@log.size { not @timeline.has_gap_before(i) }
+  }
+
+  claim every low: Gravity {
+    every high: Gravity {
+      if is_accepted and @log.last() is some(record) and record.flag is not :invalid {
+        if every i in @log.size - @timeline.window..@log.size { low <= @log[i].corrected <= high } {
+          low <= record.filtered <= high
         }
       }
+    }
+  } by {
+    filtered_is_within(@log, @timeline.rules, @timeline.window, low, high)
+  }
+
+  // A valid value is what the latest window of records would give alone, and each of the samples
+  // that were lost among them was made up. So it never mixes the two sides of an unfilled hole.
+  claim if is_accepted and @log.last() is some(record) and record.flag is :valid {
+    latest = @log[@log.size - @timeline.window..]
+    record.filtered == smoothed(filter_input(latest, @timeline.rules), @timeline.window)
+      and every i in 1..latest.size {
+        step_ms = latest[i].time_ms - latest[i - 1].time_ms
+        @timeline.rules.filled(step_ms) == @timeline.rules.lost(step_ms)
+      }
+  } by {
+    latest_window_is_enough(@log, @timeline)
   }
 
   // A rejected sample affects no later record.
@@ -269,10 +290,7 @@ inline fn Pipeline.handle_sample(edit self, sample: Sample) {
 
   corrected = to_gravity(corrected_reading(sample, @gain))
   if lapse is some(found) {
-    if @timeline.rules.bridge is not none {
-      write_lapse(edit @reports, @line_number, found, sample.time_ms)
-    }
-
+    write_lapse(edit @reports, @line_number, @timeline.rules, found, sample.time_ms)
     match found.kind {
       :gap => {
         @counts.gaps += 1
@@ -388,7 +406,11 @@ spec fn step_text(line_number: Int, rules: StepRules, start_ms: Int, end_ms: Int
   }
 }
 
-fn write_lapse(edit output: Output, line_number: Int, lapse: Lapse, end_ms: Int) {
+fn write_lapse(edit output: Output, line_number: Int, rules: StepRules, lapse: Lapse, end_ms: Int) {
+  proved require rules.describes(lapse, lapse.start_ms, end_ms)
+  claim output.extends(old output, step_text(line_number, rules, lapse.start_ms, end_ms))
+
+  if rules.bridge is none { return }
   output.add("gravfilter: line ")
   output.add_int(line_number)
   output.add(if lapse.kind is :gap { ": gap" } else { ": lost " })

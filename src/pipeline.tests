@@ -133,8 +133,12 @@ test "the longest record and reports fit in the room that's kept for them" {
   write_report(edit unreadable, Int.max_value(), :unreadable(each(BadLine.all).message))
 
   // One line can draw both of these.
-  kind = each(LapseKind.gap, :filled(1000), :unfilled(1 << 56))
-  write_lapse(edit warning, Int.max_value(), Lapse { start_ms: time_ms, kind }, time_ms)
+  rules = StepRules { max_gap_ms: 1 << 55, rate: 1000, bridge: 1000 }
+  (step_ms, kind) =
+    each((1001, LapseKind.filled(1000)), (1 << 55, :unfilled((1 << 55) - 1)), (1 << 56, :gap))
+
+  lapse = Lapse { start_ms: time_ms, kind }
+  write_lapse(edit warning, Int.max_value(), rules, lapse, time_ms + step_ms)
   write_warning(edit warning, Int.max_value())
   expect [record, late, unreadable, warning].all(output => output.pending().size <= max_entry_bytes)
 }
