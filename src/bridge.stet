@@ -68,9 +68,5 @@ pub fn fill_hole(edit filter: LowPass, before: Gravity, after: Gravity, lost: Fi
   claim filter.seen == old filter.seen + made_up_values(before, after, lost)
   claim filter.length == old filter.length
 
-  for at in 0..lost {
-    invariant filter.seen == old filter.seen + made_up_values(before, after, lost)[..at]
-
-    _ = filter.push(made_up_value(before, after, at + 1, lost))
-  }
+  for at in 0..lost { _ = filter.push(made_up_value(before, after, at + 1, lost)) }
 }

@@ -42,7 +42,6 @@ proof fn means_end_alike(a: [Int], b: [Int], width: Int, count: Int) {
   claim end_alike(moving_means(a, width), moving_means(b, width), count)
 
   if count > 0 {
-    prove a[a.size - width..] == b[b.size - width..]
     means_end_alike(a[..a.size - 1], b[..b.size - 1], width, count - 1)
   }
 }
@@ -56,5 +55,7 @@ pub proof fn smoothed_forgets(a: [Int], b: [Int], length: Int) {
   means_end_alike(a, b, w0, w1 + w2 + w3 - 2)
   means_end_alike(after_stages(a, length, 1), after_stages(b, length, 1), w1, w2 + w3 - 1)
   means_end_alike(after_stages(a, length, 2), after_stages(b, length, 2), w2, w3)
+
+  // The prover doesn't need this step, but it shows where the run narrows to the one output.
   means_end_alike(after_stages(a, length, 3), after_stages(b, length, 3), w3, 1)
 }
