@@ -36,17 +36,14 @@ None.
 - Samples that come on time never make a gap. So a filter of one sample has its length rounded up to
   a whole millisecond, and at 3 Hz it tolerates 334 ms.
 - A gap inside an invalid window starts a whole new window.
-- Without `--bridge`, a tolerated gap isn't filled in, counted or reported. The filter takes the
-  samples on its two sides as neighbors.
-- With `--bridge COUNT`, a step that isn't a gap has lost step / period − 1 samples. The period isn't
-  rounded, and the quotient goes to the nearest whole number, with a half going down. A step that's
-  less than 1 ms from the period has lost none. Rejected and skipped lines play no part.
-- A hole that has lost COUNT or fewer is filled, even in an invalid or suspect window. The made-up
-  values are evenly spaced between the corrected values on its two sides, to within 0.00001 mGal.
-- A longer hole is closed up, and starts a whole new window of suspect records. An invalid record
-  stays invalid, and uses up its place in that window. Made-up values use up no place in any window.
-- With `--bridge`, each hole and each gap gets a line on standard error, as promptly as a rejection,
-  and the summary also counts the made-up values and the suspect records.
+- A tolerated gap isn't counted in `gaps`. Unless `--bridge` fills it, the filter takes the samples
+  on its two sides as neighbors.
+- The number of samples that a hole has lost is worked out from the unrounded period.
+- Holes in an invalid or suspect window are filled too. Both windows are counted in records, never in
+  made-up values.
+- An unfilled hole inside a suspect window starts a whole new one. An invalid record stays invalid,
+  and uses up its place in a suspect window.
+- The report of a hole or a gap is written as promptly as a rejection's.
 - If one line draws both such a report and the warning about `--rate`, the warning comes second.
 - For the warning about `--rate`, the period isn't rounded, and a gap or a hole is a step like any
   other, even if it's filled. Rejected and skipped lines neither count nor break the row. The warning
