@@ -1,7 +1,14 @@
 # Notes
 
 ## Open questions about the spec
-None.
+A sample that lacks a fix can still say that the ship is at rest, or is going east. Carrying the last
+correction over whole can then break rule 4, so on just those samples rule 4 wins. Is that wanted?
+- **Its speed is 0,** as in `1000,100,,0,60,0,0`. It's accepted on the same terms as any other that
+  lacks a fix, but gets no Eötvös correction in place of the carried one.
+- **Its own heading and speed make 0.01 knots or more to the east, and the carried correction
+  wouldn't raise its reading,** as in `1000,100,90,10,,0,0` after a westward fix. It's rejected, as it
+  always was, since the right correction would mix its fields with the old latitude. That costs
+  readings if only the latitude is out while the ship swings east through north or south.
 
 ## Rules that must always hold
 1. Every accepted sample gets exactly one record, valid or not.
@@ -21,10 +28,17 @@ None.
 11. Bridging never adds, drops or delays a record, and never changes a record's timestamp, its
     corrected value or whether it's invalid.
 12. Samples that come on time give the same records with `--bridge` as without it.
+13. An Eötvös correction is never carried for more than 10,000 ms, or across a gap.
+14. Carrying plays no part in a stream in which every sample has a fix.
 
 ## Other rules
 - The cross-coupling correction is minus a gain times the product of the two accelerations. The
   default gain is 1, and README.md has to warn that it's a placeholder.
+- When a sample is rejected for lacking a fix, the report names the first of the three fields that's
+  empty, in the same words as for one that isn't a number. A line with any other fault in its fields
+  is reported for that fault.
+- A sample that lacks a fix never changes the correction that's carried, or renews its 10,000 ms,
+  even if its speed is 0.
 - `--max-gap` only tightens the limit for gaps. A setting above the filter's length is refused.
 - A sample's predecessor is the last accepted sample. So after one timestamp that's wrongly far in
   the future, every sample is rejected, and reported, until the clock passes it.
