@@ -1,18 +1,20 @@
 import ./sample { Heading, Latitude, Speed }
 
-const at_rest = Sample {
+const at_rest = Fix { heading: 0.0, speed: 0.0, latitude: 0.0 }
+
+const calm = Sample {
   time_ms: 0,
   reading: 0.0,
-  heading: 0.0,
-  speed: 0.0,
-  latitude: 0.0,
+  heading: none,
+  speed: none,
+  latitude: none,
   horizontal: 0.0,
   vertical: 0.0,
 }
 
 // With no reading and no accelerations, only the Eötvös correction is left.
 fn eotvos_at(heading: Heading, speed: Speed, latitude: Latitude) -> F64 {
-  corrected_reading(Sample { ..at_rest, heading, speed, latitude }, 1.0)
+  corrected_reading(calm, Fix { heading, speed, latitude }, 1.0)
 }
 
 test "ten knots at the equator, toward each point of the compass" {
@@ -34,14 +36,13 @@ test "it agrees with the textbook's formula in knots" (
   expect (eotvos_at(heading, speed, latitude) - textbook).abs() <= 0.0005 * speed + 1e-12
 }
 
-test "a ship at rest gets no Eötvös correction" (sample: Sample) {
-  expect corrected_reading(Sample { ..sample, speed: 0.0 }, 0.0) == sample.reading
+test "a ship at rest gets no Eötvös correction" (sample: Sample, fix: Fix) {
+  expect corrected_reading(sample, Fix { ..fix, speed: 0.0 }, 0.0) == sample.reading
 }
 
 test "the angles are in range all around the compass, and from pole to pole" {
   for degrees in 0..=360 {
-    angles =
-      angles_of(Sample { ..at_rest, heading: F64(degrees), latitude: F64(degrees - 180) / 2.0 })
+    angles = angles_of(Fix { ..at_rest, heading: F64(degrees), latitude: F64(degrees - 180) / 2.0 })
     expect (angles.sin_heading.powi(2) + angles.cos_heading.powi(2) - 1.0).abs() <= 1e-15
     expect angles.cos_latitude > 0.0
   }
@@ -61,8 +62,8 @@ test "away from the poles, going east gets more than going west" {
 }
 
 test "cross-coupling takes off the gain times both accelerations" {
-  shaken = Sample { ..at_rest, reading: 100.0, horizontal: 0.5, vertical: 0.25 }
-  expect corrected_reading(shaken, 40.0) == 95.0
-  expect corrected_reading(Sample { ..shaken, vertical: -0.25 }, 40.0) == 105.0
-  expect corrected_reading(Sample { ..shaken, horizontal: 0.0 }, 40.0) == 100.0
+  shaken = Sample { ..calm, reading: 100.0, horizontal: 0.5, vertical: 0.25 }
+  expect corrected_reading(shaken, at_rest, 40.0) == 95.0
+  expect corrected_reading(Sample { ..shaken, vertical: -0.25 }, at_rest, 40.0) == 105.0
+  expect corrected_reading(Sample { ..shaken, horizontal: 0.0 }, at_rest, 40.0) == 100.0
 }

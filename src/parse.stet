@@ -1,4 +1,5 @@
-// Reads a sample from a line of seven numbers with commas between them.
+// Reads a sample from a line of seven numbers with commas between them. The three that come from
+// the navigation may be left empty.
 import ./sample { Acceleration, Heading, Latitude, Reading, Sample, Speed }
 
 pub table BadLine | message: Str {
@@ -54,15 +55,21 @@ pub fn parse_sample(line: [u8]) -> Sample {
   sample = Sample {
     time_ms,
     reading: Reading.of(fields.number(:reading)) else fail BadLine.reading,
-    heading: Heading.of(fields.number(:heading)) else fail BadLine.heading,
-    speed: Speed.of(fields.number(:speed)) else fail BadLine.speed,
-    latitude: Latitude.of(fields.number(:latitude)) else fail BadLine.latitude,
+    heading: fields.optional(:heading).map(given => Heading.of(given) else fail BadLine.heading),
+    speed: fields.optional(:speed).map(given => Speed.of(given) else fail BadLine.speed),
+    latitude: fields.optional(:latitude)
+      .map(given => Latitude.of(given) else fail BadLine.latitude),
     horizontal: Acceleration.of(fields.number(:horizontal)) else fail BadLine.horizontal,
     vertical: Acceleration.of(fields.number(:vertical)) else fail BadLine.vertical,
   }
 
   if fields.rest is not none { fail BadLine.too_many_fields }
   sample
+}
+
+// What to report of a sample that's rejected for lacking a fix.
+pub fn first_empty_field(sample: Sample) -> BadLine {
+  if sample.heading is none { :heading } else if sample.speed is none { :speed } else { :latitude }
 }
 
 // What's left of a line, which is none once its last field has been read.
@@ -76,3 +83,9 @@ fn Fields.next(edit self) -> [u8] {
 }
 
 fn Fields.number(edit self, problem: BadLine) -> F64 { @next().to_float() else fail problem }
+
+fn Fields.optional(edit self, problem: BadLine) -> F64? {
+  field = @next()
+  if field.is_empty() { return none }
+  field.to_float() else fail problem
+}

@@ -11,9 +11,40 @@ test "each field goes in its place, with spaces or a carriage return around it" 
 }
 
 test "any sample reads back as it was written" (sample: Sample) {
-  line = "{sample.time_ms},{sample.reading},{sample.heading},{sample.speed},{sample.latitude},"
-    + "{sample.horizontal},{sample.vertical}"
+  navigation =
+    "{field_text(sample.heading)},{field_text(sample.speed)},{field_text(sample.latitude)}"
+  line = "{sample.time_ms},{sample.reading},{navigation},{sample.horizontal},{sample.vertical}"
   expect parse_sample(line) == sample
+}
+
+fn field_text(number: F64?) -> Text {
+  if number is some(given) { "{given}" } else { "" }
+}
+
+test "a sample lacks a fix if any of its three fields is empty or white space" {
+  blank = each("", " ", " \t\r")
+  (navigation, first) = each(
+    ("{blank},4,5", BadLine.heading),
+    ("3,{blank},5", BadLine.speed),
+    ("3,4,{blank}", BadLine.latitude),
+    ("3,{blank},{blank}", BadLine.speed),
+    ("{blank},{blank},{blank}", BadLine.heading),
+  )
+
+  sample = parse_sample("1,2,{navigation},6,7")
+  expect sample.fix() is none and first_empty_field(sample) == first
+}
+
+test "without a fix, what's given is still checked, and the other fields are still required" {
+  expect parse_sample("1,2,{each("361", "x", "nan", "-")},,,6,7") fails :heading
+  expect parse_sample("1,2,,{each("-1", "x", "nan", "-")},,6,7") fails :speed
+  expect parse_sample("1,2,,,{each("91", "x", "nan", "-")},6,7") fails :latitude
+  expect parse_sample(",2,,,,6,7") fails :time
+  expect parse_sample("1,,,,,6,7") fails :reading
+  expect parse_sample("1,2,,,,,7") fails :horizontal
+  expect parse_sample("1,2,,,,6,") fails :vertical
+  expect parse_sample(each("1,2,", "1,2,,,6,7")) fails :too_few_fields
+  expect parse_sample("1,2,,,,6,7,") fails :too_many_fields
 }
 
 test "there have to be seven fields" {

@@ -7,7 +7,7 @@ import ./lowpass {
   Length, LowPass, end_alike, ends_within, smoothed, smoothed_forgets, smoothed_is_within,
 }
 import ./output { Output, mgal_text }
-import ./parse { is_blank_or_comment, is_skipped, parse_sample }
+import ./parse { first_empty_field, is_blank_or_comment, is_skipped, parse_sample }
 import ./rate_check { Rate, RateCheck }
 import ./sample { Gravity, Sample, max_gravity }
 import ./timeline { Flag, Lapse, StepRules, Timeline }
@@ -215,14 +215,15 @@ fn Pipeline.handle_line(edit self, line: Line) {
 
 // This and `write_record` are too long to be inlined unasked, which would cost a replay 3%.
 inline fn Pipeline.handle_sample(edit self, sample: Sample) {
-  spec is_accepted = (old @timeline).times.last() is not some(last) or sample.time_ms > last
+  spec is_later = (old @timeline).times.last() is not some(last) or sample.time_ms > last
+  spec is_accepted = is_later and sample.fix() is not none
 
   // A sample gets either one record or one report of its rejection.
   claim write_record.calls.size == if is_accepted { 1 } else { 0 }
   claim write_report.calls.size == if is_accepted { 0 } else { 1 }
 
   // The record has the sample's time, and the timeline's verdict on it.
-  claim Timeline.admit.calls.size == 1
+  claim Timeline.admit.calls.size == if sample.fix() is none { 0 } else { 1 }
   claim before write_record(_, record) {
     record.time_ms == sample.time_ms
       and last Timeline.admit(time_ms: sample.time_ms) returned :accepted(record.flag, _)
@@ -232,7 +233,8 @@ inline fn Pipeline.handle_sample(edit self, sample: Sample) {
   claim if is_accepted {
     @log.last() is some(record)
       and @log == old @log + [record]
-      and record.corrected == to_gravity(corrected_reading(sample, @gain))
+      and sample.fix() is some(used)
+      and record.corrected == to_gravity(corrected_reading(sample, used, @gain))
       and record.filtered == smoothed(@filter.seen, @timeline.window)
       and record.flag == @timeline.latest_flag()
   }
@@ -283,12 +285,13 @@ inline fn Pipeline.handle_sample(edit self, sample: Sample) {
 
   claim @handled == old @handled
 
+  fix = sample.fix() else return @reject(:unreadable(first_empty_field(sample).message))
   (flag, lapse) = match @timeline.admit(sample.time_ms) {
     :not_later(previous_ms) => return @reject(:not_later(sample.time_ms, previous_ms))
     :accepted(flag, lapse) => (flag, lapse)
   }
 
-  corrected = to_gravity(corrected_reading(sample, @gain))
+  corrected = to_gravity(corrected_reading(sample, fix, @gain))
   if lapse is some(found) {
     write_lapse(edit @reports, @line_number, @timeline.rules, found, sample.time_ms)
     match found.kind {

@@ -7,14 +7,22 @@ pub type Speed = F64 where 0.0 <= it <= 1000.0           // In knots over ground
 pub type Latitude = F64 where -90.0 <= it <= 90.0        // In degrees north.
 pub type Acceleration = F64 where -100.0 <= it <= 100.0  // In m/s², so about 10 g.
 
+// The heading, the speed and the latitude are none if the logger left them empty.
 pub data Sample {
   time_ms: Int,
   reading: Reading,
-  heading: Heading,
-  speed: Speed,
-  latitude: Latitude,
+  heading: Heading?,
+  speed: Speed?,
+  latitude: Latitude?,
   horizontal: Acceleration,
   vertical: Acceleration,
+}
+
+// All that the Eötvös correction needs from the navigation.
+pub data Fix { heading: Heading, speed: Speed, latitude: Latitude }
+
+pub fn Sample.fix(self) -> Fix? {
+  Fix { heading: try @heading, speed: try @speed, latitude: try @latitude }
 }
 
 // Corrected gravity in nGal, a millionth of a mGal. It's a whole number so that sums are exact. The
