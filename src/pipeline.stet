@@ -1,6 +1,7 @@
 // The whole path from a line of input to its record, or to the report of why it was rejected. It
 // uses no port, and only `new` allocates.
 import ./bridge { FillCount, fill_hole, made_up_values }
+import ./carry { TimedFix }
 import ./corrections { CouplingGain, corrected_reading }
 import ./lines { Line, Lines }
 import ./lowpass {
@@ -9,7 +10,7 @@ import ./lowpass {
 import ./output { Output, mgal_text }
 import ./parse { first_empty_field, is_blank_or_comment, is_skipped, parse_sample }
 import ./rate_check { Rate, RateCheck }
-import ./sample { Gravity, Sample, max_gravity }
+import ./sample { Fix, Gravity, Sample, max_gravity }
 import ./timeline { Flag, Lapse, StepRules, Timeline }
 
 part proofs/pipeline
@@ -51,6 +52,7 @@ pub type Pipeline {
   rate_check: RateCheck,
   filter: LowPass,
   last_corrected: Gravity = 0,
+  last_fix: TimedFix? = none,
   line_number: Int = 0,
   pub readonly counts: Counts = Counts {},
   pub readonly records: Output,
@@ -216,14 +218,15 @@ fn Pipeline.handle_line(edit self, line: Line) {
 // This and `write_record` are too long to be inlined unasked, which would cost a replay 3%.
 inline fn Pipeline.handle_sample(edit self, sample: Sample) {
   spec is_later = (old @timeline).times.last() is not some(last) or sample.time_ms > last
-  spec is_accepted = is_later and sample.fix() is not none
+  spec chosen = (old self).fix_for(sample)
+  spec is_accepted = is_later and chosen is not none
 
   // A sample gets either one record or one report of its rejection.
   claim write_record.calls.size == if is_accepted { 1 } else { 0 }
   claim write_report.calls.size == if is_accepted { 0 } else { 1 }
 
   // The record has the sample's time, and the timeline's verdict on it.
-  claim Timeline.admit.calls.size == if sample.fix() is none { 0 } else { 1 }
+  claim Timeline.admit.calls.size == if chosen is none { 0 } else { 1 }
   claim before write_record(_, record) {
     record.time_ms == sample.time_ms
       and last Timeline.admit(time_ms: sample.time_ms) returned :accepted(record.flag, _)
@@ -233,7 +236,7 @@ inline fn Pipeline.handle_sample(edit self, sample: Sample) {
   claim if is_accepted {
     @log.last() is some(record)
       and @log == old @log + [record]
-      and sample.fix() is some(used)
+      and chosen is some(used)
       and record.corrected == to_gravity(corrected_reading(sample, used, @gain))
       and record.filtered == smoothed(@filter.seen, @timeline.window)
       and record.flag == @timeline.latest_flag()
@@ -285,12 +288,13 @@ inline fn Pipeline.handle_sample(edit self, sample: Sample) {
 
   claim @handled == old @handled
 
-  fix = sample.fix() else return @reject(:unreadable(first_empty_field(sample).message))
+  fix = @fix_for(sample) else return @reject(:unreadable(first_empty_field(sample).message))
   (flag, lapse) = match @timeline.admit(sample.time_ms) {
     :not_later(previous_ms) => return @reject(:not_later(sample.time_ms, previous_ms))
     :accepted(flag, lapse) => (flag, lapse)
   }
 
+  if sample.fix() is some(own) { @last_fix = TimedFix { time_ms: sample.time_ms, fix: own } }
   corrected = to_gravity(corrected_reading(sample, fix, @gain))
   if lapse is some(found) {
     write_lapse(edit @reports, @line_number, @timeline.rules, found, sample.time_ms)
@@ -318,6 +322,13 @@ inline fn Pipeline.handle_sample(edit self, sample: Sample) {
   if @rate_check.observe(sample.time_ms) { write_warning(edit @reports, @line_number) }
 }
 
+// The fix to correct a sample by, or none if it lacks one and none can be carried to it.
+fn Pipeline.fix_for(self, sample: Sample) -> Fix? {
+  if sample.fix() is some(own) { return own }
+  if @timeline.would_be_gap(sample.time_ms) { return none }
+  (try @last_fix).carry_to(sample, @gain)
+}
+
 // Whether one report with the latest line's number was added, and the rest is as it was.
 pub spec fn Pipeline.has_only_rejected(self, earlier: Pipeline) -> Bool {
   beginning = earlier.reports.added + "gravfilter: rejected line {@line_number}: "
@@ -328,6 +339,7 @@ pub spec fn Pipeline.has_only_rejected(self, earlier: Pipeline) -> Bool {
     and @rate_check == earlier.rate_check
     and @filter == earlier.filter
     and @last_corrected == earlier.last_corrected
+    and identical(@last_fix, earlier.last_fix)
     and @records == earlier.records
 }
 

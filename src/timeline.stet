@@ -100,6 +100,13 @@ pub fn Timeline.new(window: Length, rules: StepRules) -> Timeline {
   Timeline { window, rules }
 }
 
+// Whether the step to this time from the last accepted sample would be a gap.
+pub fn Timeline.would_be_gap(self, time_ms: Int) -> Bool {
+  claim result == (@times.last() is some(last) and time_ms - last > @rules.max_gap_ms)
+
+  @previous_ms is some(previous) and i128(time_ms) - i128(previous) > @rules.max_gap_ms
+}
+
 pub fn Timeline.admit(edit self, time_ms: Int) -> Verdict {
   claim never allocates
   claim never frees
