@@ -194,3 +194,95 @@ fn worst_valid_value(outcome: Run) -> F64 {
 
   worst
 }
+
+// A heading, a speed and a latitude, whether their correction is positive, and whether they go
+// east.
+table Course | fields: [Str; 3]     | raises: Bool | is_east: Bool {
+  east       | ["90", "10", "60"]   | true         | true
+  west       | ["270", "12", "-30"] | false        | false
+  north      | ["0", "8", "45"]     | true         | false
+  stopped    | ["90", "0", "10"]    | false        | false
+}
+
+table Step  | ms: Int {
+  earlier   | -1500
+  same      | 0
+  instant   | 1
+  on_time   | 1000
+  one_lost  | 2000
+  long      | 5000
+  over_long | 5001
+}
+
+table Outage | is_empty: [Bool; 3] {
+  nothing    | [false, false, false]
+  heading    | [true, false, false]
+  speed      | [false, true, false]
+  latitude   | [false, false, true]
+  everything | [true, true, true]
+}
+
+data Arrival { step: Step, course: Course, outage: Outage, reading: u8, vertical: i8 }
+
+// The model is written from the ticket's words and rule 4. It copies the last fix in by hand, and
+// spoils the lines that have to be rejected.
+test "a run with outages matches one whose fixes were copied in by hand" (
+  arrivals: List<Arrival>,
+  bridge: FillCount?,
+) {
+  max_gap_ms = each(2000, 5000, 20_000)
+  var logged = "", mended = "", time = 0, previous: Int? = none, last_fix: (Int, Course)? = none
+  for arrival in arrivals {
+    time += arrival.step.ms
+    (course, is_empty) = (arrival.course, arrival.outage.is_empty)
+    given = List.filled_by(3, at => if is_empty[at] { "" } else { course.fields[at] }).join(",")
+    var copied = given
+    if arrival.outage is not :nothing {
+      // The report names the first field that's empty.
+      copied = List.filled_by(3, at => if is_empty[at] { "?" } else { course.fields[at] }).join(",")
+      if last_fix is some((fix_ms, last)) and previous is some(previous_ms) {
+        is_lowered = arrival.outage is :latitude and course.is_east and not last.raises
+        is_at_rest = course is :stopped and not is_empty[1]
+        if time - fix_ms <= 10_000 and time - previous_ms <= max_gap_ms and not is_lowered {
+          copied = if is_at_rest { "0,0,0" } else { last.fields.join(",") }
+        }
+      }
+    }
+
+    accelerations = "0.5,{F64(arrival.vertical) / 2.0}"
+    logged.add("{time},{arrival.reading},{given},{accelerations}\n")
+    mended.add("{time},{arrival.reading},{copied},{accelerations}\n")
+    if copied.contains("?") or (previous is some(latest) and time <= latest) { continue }
+    previous = time
+    if arrival.outage is :nothing { last_fix = (time, course) }
+  }
+
+  settings = Settings { length: 4, rate: 1, max_gap_ms, gain: 3.0, bridge }
+  expect run(settings, logged) == run(settings, mended)
+}
+
+test "samples that lack a fix count toward the warning about --rate" {
+  input = "0,5,90,10,60,0,0\n" + List.filled_by(10, i => "{100 * (i + 1)},5,,,,0,0\n").join("")
+  outcome = run(Settings { length: 2, rate: 1, max_gap_ms: 2000, gain: 1.0 }, input)
+  expect outcome.reports == "gravfilter: line 11: the timestamps don't match --rate\n"
+}
+
+test "losing the navigation for 5 s on a steady course changes no record" {
+  var steady = "", logged = ""
+  for at in 0..6000 {
+    swell = (100_000.0 * (tau * F64(at) / 83.0).sin()).to_fixed(3)
+    steady.add("{100 * at},{swell},270,10,60,0.5,0.2\n")
+    navigation = if 3000 <= at < 3050 { ",," } else { "270,10,60" }
+    logged.add("{100 * at},{swell},{navigation},0.5,0.2\n")
+  }
+
+  settings = Settings {
+    length: 2400,
+    rate: 10,
+    max_gap_ms: 240_000,
+    gain: 1.0,
+    bridge: each(none, 2),
+  }
+
+  expect run(settings, logged) == run(settings, steady)
+}

@@ -27,6 +27,7 @@ def burst(number):
     """Returns a comment, three samples, and three lines to reject. A gap follows each burst."""
     start = 1_000_000 + 10_000 * number
     samples = [f"{start + ms},980000.125,90.5,10,45,0.5,-1e-2\n" for ms in (0, 1000, 2000, 2000)]
+    samples[1] = samples[1].replace(",45,", ",,")  # This one lacks a fix.
     return "# burst\nnoise\n" + f"{start},1,999,0,0,0,0\n" + "".join(samples)
 
 

@@ -79,7 +79,29 @@ def the_longest_filter_bridges_the_longest_holes_between_the_largest_values():
     assert run.stdout.endswith(f"\n{times[-1]},-20000000.000,0.000,invalid\n"), run.stdout[-99:]
 
 
+def the_longest_filter_takes_the_largest_correction_carried_for_the_longest_time():
+    times = range(-(2**63), -(2**63) + 100 * 10_001)
+    options = ["-n", "1000000", "-r", "1000", "--cross-coupling", "1000"]
+    runs = []
+    for between_fixes in ("90,1000,0", ",,"):
+        with open("line.csv", "w") as file:
+            for at, time_ms in enumerate(times):
+                navigation = between_fixes if at % 10_001 else "90,1000,0"
+                file.write(f"{time_ms},10000000,{navigation},100,-100\n")
+            file.write(f"{times[-1] + 1},10000000,,,,100,-100\n" if runs else "")
+        runs.append(subprocess.run([PROGRAM, *options, "line.csv"], **PIPES))
+
+    steady, carried = runs
+    assert (steady.returncode, carried.returncode) == (0, 1)
+    assert carried.stdout == steady.stdout
+    assert carried.stderr == (
+        "gravfilter: rejected line 1000101: the heading isn't a number from 0 to 360\n"
+        "gravfilter: records=1000100 gaps=0 invalid=1000000 rejected=1\n"
+    )
+
+
 a_stalled_disk_costs_no_memory_and_no_samples()
 a_signal_during_a_stall_loses_no_accepted_sample()
 the_longest_filter_takes_the_largest_values()
 the_longest_filter_bridges_the_longest_holes_between_the_largest_values()
+the_longest_filter_takes_the_largest_correction_carried_for_the_longest_time()
