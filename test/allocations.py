@@ -90,6 +90,7 @@ def feed(process, meter, bursts):
             assert all(process.stdout.readline() for _ in range(RECORDS_PER_BURST))
             if number == 0:
                 time.sleep(1)  # The runtime allocates at its first wait, so make sure of one.
+                meter.write("#\n" * 200_000)  # And at its first yield, which takes a busy spell.
     return allocator_calls(process, bursts, ALL_CALLS)
 
 
