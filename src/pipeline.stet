@@ -1,7 +1,7 @@
 // The whole path from a line of input to its record, or to the report of why it was rejected. It
 // uses no port, and only `new` allocates.
 import ./bridge { FillCount, fill_hole, made_up_values }
-import ./carry { TimedFix }
+import ./carry { TimedFix, fails_to_raise, goes_east, without_eotvos }
 import ./corrections { CouplingGain, corrected_reading }
 import ./lines { Line, Lines }
 import ./lowpass {
@@ -44,8 +44,8 @@ pub table Cutoff | message: Str {
   stopped        | "reading stopped before its end"
 }
 
-// `handled` is each line so far, or none for one that was too long or unfinished. `log` is every
-// record that was made.
+// `handled` is each line so far, or none for one that was too long or unfinished. `samples` is
+// every sample that was accepted, and `log` is every record that was made.
 pub type Pipeline {
   gain: CouplingGain,
   timeline: Timeline,
@@ -58,6 +58,7 @@ pub type Pipeline {
   pub readonly records: Output,
   pub readonly reports: Output,
   pub readonly handled: ProofOnly<List<List<u8>?>> = proof_only([]),
+  samples: ProofOnly<List<Sample>> = proof_only([]),
   log: ProofOnly<List<Record>> = proof_only([]),
 }
   claim @line_number == @handled.size
@@ -68,6 +69,20 @@ pub type Pipeline {
 
   // The rate is checked against the accepted samples, and no others.
   claim @rate_check.times == @timeline.times
+
+  // The fix that's kept is that of the last accepted sample that had one.
+  claim @samples.map(sample => sample.time_ms) == @timeline.times
+  claim identical(@last_fix, latest_fix(@samples))
+
+  // A correction is never carried for more than 10,000 ms, or across a gap.
+  claim (@last_fix is none) == (@timeline.times.size == 0)
+  claim if @last_fix is some(kept) {
+    every i in 0..@timeline.times.size {
+      if @timeline.times[i] > kept.time_ms {
+        @timeline.times[i] - kept.time_ms <= 10_000 and not @timeline.has_gap_before(i)
+      }
+    }
+  }
 
   // The filter has had the values since the last gap, with its holes filled, and no others.
   claim @filter.length == @timeline.window
@@ -93,6 +108,12 @@ spec fn Pipeline.has_settings_of(self, earlier: Pipeline) -> Bool {
     and @timeline.window == earlier.timeline.window
     and @timeline.rules == earlier.timeline.rules
     and @rate_check.rate == earlier.rate_check.rate
+}
+
+spec fn latest_fix(samples: [Sample]) -> TimedFix? {
+  latest = samples.last() else return none
+  fix = latest.fix() else return latest_fix(samples[..samples.size - 1])
+  TimedFix { time_ms: latest.time_ms, fix }
 }
 
 spec fn gap_count(times: [Int], max_gap_ms: Int) -> Int {
@@ -242,6 +263,8 @@ inline fn Pipeline.handle_sample(edit self, sample: Sample) {
       and record.flag == @timeline.latest_flag()
   }
 
+  claim if is_accepted { identical(@samples, old @samples + [sample]) }
+
   // A valid or suspect value is never outside the range of the latest window, which has no gap.
   claim if is_accepted and @log.last() is some(record) and record.flag is not :invalid {
     first = @log.size - @timeline.window
@@ -315,6 +338,7 @@ inline fn Pipeline.handle_sample(edit self, sample: Sample) {
   @last_corrected = corrected
   record = Record { time_ms: sample.time_ms, corrected, filtered, flag }
   write_record(edit @records, record)
+  @samples = proof_only(@samples + [sample])
   @log = proof_only(@log + [record])
   @counts.records += 1
   if flag is :invalid { @counts.invalid += 1 }
@@ -324,6 +348,34 @@ inline fn Pipeline.handle_sample(edit self, sample: Sample) {
 
 // The fix to correct a sample by, or none if it lacks one and none can be carried to it.
 fn Pipeline.fix_for(self, sample: Sample) -> Fix? {
+  // A sample's own fix is always used, whatever came before it.
+  claim if sample.fix() is not none { identical(result, sample.fix()) }
+
+  // Any other is refused for the three reasons, or to keep the rule about going east.
+  claim if sample.fix() is none {
+    if latest_fix(@samples) is some(kept) and @timeline.times.last() is some(previous_ms) {
+      (result is none)
+        == (sample.time_ms - kept.time_ms > 10_000
+          or sample.time_ms - previous_ms > @timeline.rules.max_gap_ms
+          or fails_to_raise(sample, kept.fix, @gain))
+    } else {
+      result is none
+    }
+  }
+
+  claim if sample.fix() is none and sample.speed != 0.0 and result is some(used) {
+    latest_fix(@samples) is some(kept) and identical(used, kept.fix)
+  }
+
+  // With a fix or without, a ship at rest gets no Eötvös correction, and going east raises it.
+  claim if result is some(used) and corrected_reading(sample, used, @gain) returns mgal {
+    if sample.speed == 0.0 { mgal == without_eotvos(sample, @gain) }
+  }
+
+  claim if result is some(used) and corrected_reading(sample, used, @gain) returns mgal {
+    if goes_east(sample) { mgal > without_eotvos(sample, @gain) }
+  }
+
   if sample.fix() is some(own) { return own }
   if @timeline.would_be_gap(sample.time_ms) { return none }
   (try @last_fix).carry_to(sample, @gain)
@@ -340,6 +392,7 @@ pub spec fn Pipeline.has_only_rejected(self, earlier: Pipeline) -> Bool {
     and @filter == earlier.filter
     and @last_corrected == earlier.last_corrected
     and identical(@last_fix, earlier.last_fix)
+    and identical(@samples, earlier.samples)
     and @records == earlier.records
 }
 

@@ -22,6 +22,11 @@ pub data Sample {
 pub data Fix { heading: Heading, speed: Speed, latitude: Latitude }
 
 pub fn Sample.fix(self) -> Fix? {
+  claim (result is none) == (@heading is none or @speed is none or @latitude is none)
+  claim if result is some(fix) {
+    @heading == fix.heading and @speed == fix.speed and @latitude == fix.latitude
+  }
+
   Fix { heading: try @heading, speed: try @speed, latitude: try @latitude }
 }
 
