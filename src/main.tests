@@ -694,6 +694,152 @@ test "carrying never corrects a ship at rest, or lowers one that's going east" w
   })
 }
 
+test "losing only the latitude loses no reading" with scenarios {
+  input = """
+    0,100,359,10,60,0,0
+    1000,100,1,10,,0,0
+
+    """
+  with_tool(() => {
+    expect run_command("-n 3 -r 1", input: input) == CommandResult {
+      stdout: """
+        0,99.761,99.761,invalid
+        1000,101.070,100.088,invalid
+
+        """,
+      stderr: "gravfilter: records=2 gaps=0 invalid=2 rejected=0\n",
+    }
+  })
+}
+
+test "a sample isn't corrected against its own course" with scenarios {
+  input = """
+    0,100,270,10,60,0,0
+    1000,100,90,,60,0,0
+    2000,100,90,10,,0,0
+    3000,100,90,10,60,0,0
+    4000,100,270,10,,0,0
+
+    """
+  with_tool(() => {
+    expect run_command("-n 1 -r 1", input: input) == CommandResult {
+      stdout: """
+        0,62.902,62.902,invalid
+        1000,137.929,137.929,valid
+        2000,137.929,137.929,valid
+        3000,137.929,137.929,valid
+        4000,62.902,62.902,valid
+
+        """,
+      stderr: "gravfilter: records=5 gaps=0 invalid=1 rejected=0\n",
+    }
+  })
+}
+
+test "a sample that lacks a fix doesn't lend its fields to the next" with scenarios {
+  input = """
+    0,100,90,10,60,0,0
+    1000,100,270,,,0,0
+    2000,100,,,,0,0
+    3000,100,,0,,0,0
+    4000,100,,,0,0,0
+    5000,100,,,,0.5,0.2
+
+    """
+  with_tool(() => {
+    expect run_command("-n 1 -r 1", input: input) == CommandResult {
+      stdout: """
+        0,137.929,137.929,invalid
+        1000,62.902,62.902,valid
+        2000,137.929,137.929,valid
+        3000,100.000,100.000,valid
+        4000,175.443,175.443,valid
+        5000,137.829,137.829,valid
+
+        """,
+      stderr: "gravfilter: records=6 gaps=0 invalid=1 rejected=0\n",
+    }
+  })
+}
+
+test "a ship gets under way after a fix at rest" with scenarios {
+  input = """
+    0,100,0,0,60,0,0
+    1000,100,90,10,,0,0
+    2000,100,90,,,0,0
+    3000,100,,10,,0,0
+
+    """
+  with_tool(() => {
+    expect run_command("-n 1 -r 1", input: input) == CommandResult {
+      stdout: """
+        0,100.000,100.000,invalid
+        1000,137.929,137.929,valid
+        2000,100.000,100.000,valid
+        3000,100.415,100.415,valid
+
+        """,
+      stderr: "gravfilter: records=4 gaps=0 invalid=1 rejected=0\n",
+    }
+  })
+}
+
+test "a latitude isn't carried before a fix, for too long or across a gap" with scenarios {
+  input = """
+    0,900,90,10,,0,0
+    5000,100,270,10,60,0,0
+    10000,100,90,10,,0,0
+    15000,100,90,10,,0,0
+    15001,900,90,10,,0,0
+    20000,100,270,10,60,0,0
+    25001,900,90,10,,0,0
+    26000,100,0,10,60,0,0
+
+    """
+  with_tool(() => {
+    expect run_command("-n 1 -r 0.2", input: input) == CommandResult {
+      exit_code: 1,
+      stdout: """
+        5000,62.902,62.902,invalid
+        10000,137.929,137.929,valid
+        15000,137.929,137.929,valid
+        20000,62.902,62.902,valid
+        26000,100.415,100.415,invalid
+
+        """,
+      stderr: """
+        gravfilter: rejected line 1: the latitude isn't a number from -90 to 90
+        gravfilter: rejected line 5: the latitude isn't a number from -90 to 90
+        gravfilter: rejected line 7: the latitude isn't a number from -90 to 90
+        gravfilter: records=5 gaps=1 invalid=2 rejected=3
+
+        """,
+    }
+  })
+}
+
+test "swinging through south without a latitude leaves no hole" with scenarios {
+  input = """
+    0,100,181,10,60,0,0
+    1000,100,180,10,,0,0
+    2000,100,179,10,,0,0
+    3000,100,180,10,60,0,0
+
+    """
+  with_tool(() => {
+    expect run_command("-n 2 -r 1 --bridge 0", input: input) == CommandResult {
+      stdout: """
+        0,99.761,99.761,invalid
+        1000,100.415,100.088,invalid
+        2000,101.070,100.743,valid
+        3000,100.415,100.743,valid
+
+        """,
+      stderr: "gravfilter: records=4 gaps=0 invalid=2 rejected=0 filled=0 suspect=0\n",
+    }
+  })
+}
+
 test "a wrong setting or a missing file stops it before it starts" with scenarios {
   (arguments, complaint) = each(
     ("-r 1", "--length is needed"),

@@ -286,3 +286,19 @@ test "losing the navigation for 5 s on a steady course changes no record" {
 
   expect run(settings, logged) == run(settings, steady)
 }
+
+test "losing the latitude for 5 s while yawing about north or south changes no record" {
+  course = each(360.0, 180.0)
+  var whole = "", logged = ""
+  for at in 0..3000 {
+    swell = (20_000.0 * (tau * F64(at) / 83.0).sin()).to_fixed(3)
+    yawed = course + 2.0 * (tau * F64(at) / 110.0).sin()
+    heading = (if yawed > 360.0 { yawed - 360.0 } else { yawed }).to_fixed(2)
+    latitude = if 2500 <= at < 2550 { "" } else { "30" }
+    whole.add("{100 * at},{swell},{heading},10,30,0,0\n")
+    logged.add("{100 * at},{swell},{heading},10,{latitude},0,0\n")
+  }
+
+  settings = Settings { length: 2400, rate: 10, max_gap_ms: 240_000, gain: 1.0 }
+  expect run(settings, logged) == run(settings, whole)
+}
