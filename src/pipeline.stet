@@ -1,7 +1,7 @@
 // The whole path from a line of input to its record, or to the report of why it was rejected. It
 // uses no port, and only `new` allocates.
 import ./bridge { FillCount, fill_hole, made_up_values }
-import ./carry { TimedFix, fails_to_raise, goes_east, without_eotvos }
+import ./carry { TimedFix, goes_east, without_eotvos }
 import ./corrections { CouplingGain, corrected_reading }
 import ./lines { Line, Lines }
 import ./lowpass {
@@ -348,23 +348,29 @@ inline fn Pipeline.handle_sample(edit self, sample: Sample) {
 
 // The fix to correct a sample by, or none if it lacks one and none can be carried to it.
 fn Pipeline.fix_for(self, sample: Sample) -> Fix? {
-  // A sample's own fix is always used, whatever came before it.
-  claim if sample.fix() is not none { identical(result, sample.fix()) }
-
-  // Any other is refused for the three reasons, or to keep the rule about going east.
-  claim if sample.fix() is none {
-    if latest_fix(@samples) is some(kept) and @timeline.times.last() is some(previous_ms) {
-      (result is none)
-        == (sample.time_ms - kept.time_ms > 10_000
-          or sample.time_ms - previous_ms > @timeline.rules.max_gap_ms
-          or fails_to_raise(sample, kept.fix, @gain))
-    } else {
-      result is none
-    }
+  // A sample with a fix is never refused here, and any other only for the three reasons.
+  claim if sample.fix() is not none {
+    identical(result, sample.fix())
+  } else if latest_fix(@samples) is some(kept) and @timeline.times.last() is some(previous_ms) {
+    (result is none)
+      == (sample.time_ms - kept.time_ms > 10_000
+        or sample.time_ms - previous_ms > @timeline.rules.max_gap_ms)
+  } else {
+    result is none
   }
 
-  claim if sample.fix() is none and sample.speed != 0.0 and result is some(used) {
-    latest_fix(@samples) is some(kept) and identical(used, kept.fix)
+  // A heading, a speed or a latitude that the sample gives is always the one that's used.
+  claim if result is some(used) {
+    (sample.heading is none or sample.heading == used.heading)
+      and (sample.speed is none or sample.speed == used.speed)
+      and (sample.latitude is none or sample.latitude == used.latitude)
+  }
+
+  // One that it leaves empty comes from the last accepted sample that had a fix.
+  claim if result is some(used) and latest_fix(@samples) is some(kept) {
+    (sample.heading is not none or used.heading == kept.fix.heading)
+      and (sample.speed is not none or used.speed == kept.fix.speed)
+      and (sample.latitude is not none or used.latitude == kept.fix.latitude)
   }
 
   // With a fix or without, a ship at rest gets no Eötvös correction, and going east raises it.

@@ -195,13 +195,12 @@ fn worst_valid_value(outcome: Run) -> F64 {
   worst
 }
 
-// A heading, a speed and a latitude, whether their correction is positive, and whether they go
-// east.
-table Course | fields: [Str; 3]     | raises: Bool | is_east: Bool {
-  east       | ["90", "10", "60"]   | true         | true
-  west       | ["270", "12", "-30"] | false        | false
-  north      | ["0", "8", "45"]     | true         | false
-  stopped    | ["90", "0", "10"]    | false        | false
+// A heading, a speed and a latitude.
+table Course | fields: [Str; 3] {
+  east       | ["90", "10", "60"]
+  west       | ["270", "12", "-30"]
+  north      | ["0", "8", "45"]
+  stopped    | ["135", "0", "10"]
 }
 
 table Step  | ms: Int {
@@ -214,19 +213,12 @@ table Step  | ms: Int {
   over_long | 5001
 }
 
-table Outage | is_empty: [Bool; 3] {
-  nothing    | [false, false, false]
-  heading    | [true, false, false]
-  speed      | [false, true, false]
-  latitude   | [false, false, true]
-  everything | [true, true, true]
-}
+// `is_empty` says which of the course's fields the logger left out.
+data Arrival { step: Step, course: Course, is_empty: [Bool; 3], reading: u8, vertical: i8 }
 
-data Arrival { step: Step, course: Course, outage: Outage, reading: u8, vertical: i8 }
-
-// The model is written from the ticket's words and rule 4. It copies the last fix in by hand, and
-// spoils the lines that have to be rejected.
-test "a run with outages matches one whose fixes were copied in by hand" (
+// The model is written from the ticket's words. It copies each empty field in from the last fix by
+// hand, and spoils the lines that have to be rejected.
+test "a run with outages matches one whose empty fields were copied in by hand" (
   arrivals: List<Arrival>,
   bridge: FillCount?,
 ) {
@@ -234,27 +226,22 @@ test "a run with outages matches one whose fixes were copied in by hand" (
   var logged = "", mended = "", time = 0, previous: Int? = none, last_fix: (Int, Course)? = none
   for arrival in arrivals {
     time += arrival.step.ms
-    (course, is_empty) = (arrival.course, arrival.outage.is_empty)
-    given = List.filled_by(3, at => if is_empty[at] { "" } else { course.fields[at] }).join(",")
-    var copied = given
-    if arrival.outage is not :nothing {
-      // The report names the first field that's empty.
-      copied = List.filled_by(3, at => if is_empty[at] { "?" } else { course.fields[at] }).join(",")
-      if last_fix is some((fix_ms, last)) and previous is some(previous_ms) {
-        is_lowered = arrival.outage is :latitude and course.is_east and not last.raises
-        is_at_rest = course is :stopped and not is_empty[1]
-        if time - fix_ms <= 10_000 and time - previous_ms <= max_gap_ms and not is_lowered {
-          copied = if is_at_rest { "0,0,0" } else { last.fields.join(",") }
-        }
-      }
+    (own, is_empty) = (arrival.course.fields, arrival.is_empty)
+
+    // A field that can't be carried is spoiled, so the report names the first that's empty.
+    var carried = ["?", "?", "?"]
+    if last_fix is some((fix_ms, last)) and previous is some(previous_ms) {
+      if time - fix_ms <= 10_000 and time - previous_ms <= max_gap_ms { carried = last.fields }
     }
 
+    given = List.filled_by(3, at => if is_empty[at] { "" } else { own[at] }).join(",")
+    copied = List.filled_by(3, at => if is_empty[at] { carried[at] } else { own[at] }).join(",")
     accelerations = "0.5,{F64(arrival.vertical) / 2.0}"
     logged.add("{time},{arrival.reading},{given},{accelerations}\n")
     mended.add("{time},{arrival.reading},{copied},{accelerations}\n")
     if copied.contains("?") or (previous is some(latest) and time <= latest) { continue }
     previous = time
-    if arrival.outage is :nothing { last_fix = (time, course) }
+    if not is_empty.has(true) { last_fix = (time, arrival.course) }
   }
 
   settings = Settings { length: 4, rate: 1, max_gap_ms, gain: 3.0, bridge }
