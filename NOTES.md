@@ -1,14 +1,7 @@
 # Notes
 
 ## Open questions about the spec
-A sample that lacks a fix can still say that the ship is at rest, or is going east. Carrying the last
-correction over whole can then break rule 4, so on just those samples rule 4 wins. Is that wanted?
-- **Its speed is 0,** as in `1000,100,,0,60,0,0`. It's accepted on the same terms as any other that
-  lacks a fix, but gets no Eötvös correction in place of the carried one.
-- **Its own heading and speed make 0.01 knots or more to the east, and the carried correction
-  wouldn't raise its reading,** as in `1000,100,90,10,,0,0` after a westward fix. It's rejected, as it
-  always was, since the right correction would mix its fields with the old latitude. That costs
-  readings if only the latitude is out while the ship swings east through north or south.
+None.
 
 ## Rules that must always hold
 1. Every accepted sample gets exactly one record, valid or not.
@@ -16,7 +9,8 @@ correction over whole can then break rule 4, so on just those samples rule 4 win
    with the first sample after the gap. No valid value mixes readings from both sides of such a gap.
 3. A sample that isn't later than the one before it is rejected and reported. It's never reordered,
    and it changes no later record.
-4. A ship at rest gets no Eötvös correction, and going east raises it.
+4. A heading, speed or latitude that a sample gives is always the one that's used, so a ship at rest
+   gets no Eötvös correction, and going east raises it.
 5. Memory is set aside at startup. Handling a sample never allocates or frees, and a stalled disk
    makes the program wait, and not grow or drop samples.
 6. The filter doesn't drift, however long the cruise: steady gravity comes out unchanged.
@@ -28,7 +22,7 @@ correction over whole can then break rule 4, so on just those samples rule 4 win
 11. Bridging never adds, drops or delays a record, and never changes a record's timestamp, its
     corrected value or whether it's invalid.
 12. Samples that come on time give the same records with `--bridge` as without it.
-13. An Eötvös correction is never carried for more than 10,000 ms, or across a gap.
+13. No field is carried for more than 10,000 ms, or across a gap.
 14. Carrying plays no part in a stream in which every sample has a fix.
 
 ## Other rules
@@ -37,8 +31,6 @@ correction over whole can then break rule 4, so on just those samples rule 4 win
 - When a sample is rejected for lacking a fix, the report names the first of the three fields that's
   empty, in the same words as for one that isn't a number. A line with any other fault in its fields
   is reported for that fault.
-- A sample that lacks a fix never changes the correction that's carried, or renews its 10,000 ms,
-  even if its speed is 0.
 - `--max-gap` only tightens the limit for gaps. A setting above the filter's length is refused.
 - A sample's predecessor is the last accepted sample. So after one timestamp that's wrongly far in
   the future, every sample is rejected, and reported, until the clock passes it.

@@ -512,7 +512,7 @@ test "a sample that lacks a fix gets the last Eötvös correction, and its own c
   })
 }
 
-test "old and new fields aren't mixed" with scenarios {
+test "a sample that lacks a fix keeps the fields that it gives" with scenarios {
   input = """
     0,100,90,10,60,0,0
     1000,100,,12,60,0,0
@@ -525,10 +525,10 @@ test "old and new fields aren't mixed" with scenarios {
     expect run_command("-n 1 -r 1", input: input) == CommandResult {
       stdout: """
         0,137.929,137.929,invalid
-        1000,137.929,137.929,valid
-        2000,137.929,137.929,valid
-        3000,137.929,137.929,valid
-        4000,137.929,137.929,valid
+        1000,145.615,145.615,valid
+        2000,137.359,137.359,valid
+        3000,144.931,144.931,valid
+        4000,153.468,153.468,valid
 
         """,
       stderr: "gravfilter: records=5 gaps=0 invalid=1 rejected=0\n",
@@ -677,19 +677,15 @@ test "carrying never corrects a ship at rest, or lowers one that's going east" w
     """
   with_tool(() => {
     expect run_command("-n 1 -r 1", input: input) == CommandResult {
-      exit_code: 1,
       stdout: """
         0,62.902,62.902,invalid
         1000,100.000,100.000,valid
         2000,62.902,62.902,valid
-        3000,62.902,62.902,valid
+        2500,137.929,137.929,valid
+        3000,56.265,56.265,valid
 
         """,
-      stderr: """
-        gravfilter: rejected line 4: the latitude isn't a number from -90 to 90
-        gravfilter: records=4 gaps=0 invalid=1 rejected=1
-
-        """,
+      stderr: "gravfilter: records=5 gaps=0 invalid=1 rejected=0\n",
     }
   })
 }

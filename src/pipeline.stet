@@ -1,7 +1,7 @@
 // The whole path from a line of input to its record, or to the report of why it was rejected. It
 // uses no port, and only `new` allocates.
 import ./bridge { FillCount, fill_hole, made_up_values }
-import ./carry { TimedFix, goes_east, without_eotvos }
+import ./carry { TimedFix }
 import ./corrections { CouplingGain, corrected_reading }
 import ./lines { Line, Lines }
 import ./lowpass {
@@ -74,7 +74,7 @@ pub type Pipeline {
   claim @samples.map(sample => sample.time_ms) == @timeline.times
   claim identical(@last_fix, latest_fix(@samples))
 
-  // A correction is never carried for more than 10,000 ms, or across a gap.
+  // No field is carried for more than 10,000 ms, or across a gap.
   claim (@last_fix is none) == (@timeline.times.size == 0)
   claim if @last_fix is some(kept) {
     every i in 0..@timeline.times.size {
@@ -346,7 +346,19 @@ inline fn Pipeline.handle_sample(edit self, sample: Sample) {
   if @rate_check.observe(sample.time_ms) { write_warning(edit @reports, @line_number) }
 }
 
-// The fix to correct a sample by, or none if it lacks one and none can be carried to it.
+// Whether the sample's own fields show a hundredth of a knot or more to the east.
+spec fn goes_east(sample: Sample) -> Bool {
+  heading = sample.heading else return false
+  speed = sample.speed else return false
+  speed * heading.to_radians().sin() >= 0.01
+}
+
+spec fn without_eotvos(sample: Sample, gain: CouplingGain) -> F64 {
+  sample.reading + -gain * sample.horizontal * sample.vertical
+}
+
+// The navigation to correct a sample by, or none if it lacks a fix and nothing can be carried to
+// it.
 fn Pipeline.fix_for(self, sample: Sample) -> Fix? {
   // A sample with a fix is never refused here, and any other only for the three reasons.
   claim if sample.fix() is not none {
@@ -384,7 +396,7 @@ fn Pipeline.fix_for(self, sample: Sample) -> Fix? {
 
   if sample.fix() is some(own) { return own }
   if @timeline.would_be_gap(sample.time_ms) { return none }
-  (try @last_fix).carry_to(sample, @gain)
+  (try @last_fix).carry_to(sample)
 }
 
 // Whether one report with the latest line's number was added, and the rest is as it was.
