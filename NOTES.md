@@ -24,6 +24,7 @@ None.
 12. Samples that come on time give the same records with `--bridge` as without it.
 13. No field is carried for more than 10,000 ms, or across a gap.
 14. Carrying plays no part in a stream in which every sample has a fix.
+15. A pause on a port never ends a run.
 
 ## Other rules
 - The cross-coupling correction is minus a gain times the product of the two accelerations. The

@@ -1,10 +1,19 @@
-// Reads a file or standard input straight into the caller's buffer. It calls the ports itself,
+// Reads a file, a terminal or standard input into the caller's buffer. It calls the ports itself,
 // since `io.Reader` has a buffer that grows, and `File.read_at` holds back a pipe's samples until
 // it can fill the caller's.
+import exec { Exec }
 import io
+import net { Conn, Net }
 import system { Disk, FsError, Stat }
 
-type Source = standard | file(file: io.File, offset: Size)
+// `Net.read` frees a buffer of 4 KB or more during a pause, so this has to be smaller.
+const terminal_bytes = 2048
+
+type Source = standard | file(file: io.File, offset: Size) | terminal(NamedTerminal)
+
+// A serial port or another terminal. It's read as a stream, which waits for input. Read as a file,
+// one that's set to `min 0 time 0` would seem to end at each pause.
+type NamedTerminal { file: io.File, stream: Conn, buffer: List<u8> }
 
 // `received` is every byte that has been read.
 pub type Input { source: Source, pub readonly received: ProofOnly<List<u8>> = proof_only([]) }
@@ -12,14 +21,33 @@ pub type Input { source: Source, pub readonly received: ProofOnly<List<u8>> = pr
 pub fn Input.open(path: Path?) -> Input {
   claim if succeeds { result.received == [] }
 
-  Input { source: if path is some(named) { :file(io.open(named), 0) } else { :standard } }
+  Input { source: if path is some(named) { Source.open(named) } else { :standard } }
+}
+
+fn Source.open(path: Path) -> Source {
+  file = io.open(path)
+  if file.stat().kind is not :char_device { return :file(file, 0) }
+  match Exec.from_file(file.handle, 0) {
+    :ok(stream) => {
+      var buffer = List<u8>()
+      buffer.reserve(terminal_bytes)
+      :terminal(NamedTerminal { file, stream, buffer })
+    }
+    :failed(:invalid) => :file(file, 0)  // It's some other device, such as /dev/null.
+    :failed(reason) => fail file.error(reason)
+  }
 }
 
 // Whether standard output or standard error goes to the file that's being read. That would damage
 // it, and each report that was read back would cause another. A terminal or a socket may be both.
 pub fn Input.is_an_output(self) -> Bool {
   // `Stdin.stat_file` won't do, since it doesn't describe a file that's been partly read.
-  found = if @source is :file(file, _) { some(file.stat()) } else { stat_stream("/dev/stdin") }
+  found = match @source {
+    :standard => stat_stream("/dev/stdin")
+    :file(file, _) => some(file.stat())
+    :terminal(_) => none
+  }
+
   input = found else return false
   input.kind is :file and (leads_to("/dev/stdout", input) or leads_to("/dev/stderr", input))
 }
@@ -54,6 +82,7 @@ fn Source.read(edit self, edit into: [u8]) -> Int {
       offset += count
       count
     }
+    :terminal(terminal) => terminal.read(edit into)
   }
 }
 
@@ -80,4 +109,23 @@ fn read_file(file: io.File, offset: Size, edit into: [u8]) -> Int {
   }
 
   fail file.error(reason)
+}
+
+fn NamedTerminal.read(edit self, edit into: [u8]) -> Int {
+  @buffer.clear()
+  reason: FsError = match Net.read(@stream, edit @buffer, min(into.size, terminal_bytes)) {
+    :ok(count) => {
+      into[..count].copy_from(@buffer)
+      return count
+    }
+
+    // Both Ctrl-D and a hang-up close the stream, but after a hang-up the terminal doesn't answer.
+    :closed if Exec.modes(@stream) is :ok(_) => return 0
+    :closed => :other
+    :canceled => :canceled
+    :timed_out => :busy
+    :malformed => :other
+  }
+
+  fail @file.error(reason)
 }

@@ -7,10 +7,12 @@ whether or not it's freed again. The counts come from valgrind's callgrind.
 import collections
 import contextlib
 import os
+import pty
 import re
 import shutil
 import subprocess
 import sys
+import termios
 import time
 from subprocess import DEVNULL, PIPE
 
@@ -18,8 +20,10 @@ from subprocess import DEVNULL, PIPE
 # The allocator's inner functions are left out, since a timer runs some of them.
 PROGRAM_CALLS = r"rt\.caller_of_here_(allocate|free|reserve|add_room|append_zeros)"
 ALL_CALLS = PROGRAM_CALLS + r"|jump\.own\."
+# Every few seconds the runtime looks up its memory use, so a slower run has more of these calls.
+TIMER = "rt.read_resident_memory"
 CALLGRIND = ["valgrind", "--tool=callgrind", "--compress-strings=no", "--callgrind-out-file=calls"]
-COMMAND = [*CALLGRIND, "--log-file=valgrind.log", os.environ["PROGRAM"]]
+COMMAND = [*CALLGRIND, "--separate-callers=8", "--log-file=valgrind.log", os.environ["PROGRAM"]]
 RECORDS_PER_BURST = 3
 
 
@@ -42,8 +46,8 @@ def allocator_calls(process, bursts, names):
     with open("calls") as calls:
         for line in calls:
             if line.startswith("cfn="):
-                callee = line[4:].strip()
-            elif line.startswith("calls=") and re.match(names, callee):
+                callee, _, callers = line[4:].strip().partition("'")
+            elif line.startswith("calls=") and re.match(names, callee) and TIMER not in callers:
                 counts[callee] += int(line[6:].split()[0])
 
     # Starting up does both, so if either is missing the names above are out of date.
@@ -81,16 +85,22 @@ def bridged(bursts):
     return allocator_calls(process, bursts, PROGRAM_CALLS)
 
 
-def feed(process, meter, bursts):
+def send_bursts(process, meter, bursts, busy_lines=200_000, pause_every=None):
     """Waits for each burst's records before it sends the next, so each has its own read."""
+    for number in range(bursts):
+        meter.write(burst(number))
+        meter.flush()
+        assert all(process.stdout.readline() for _ in range(RECORDS_PER_BURST))
+        if number == 0:
+            time.sleep(1)  # The runtime allocates at its first wait, so make sure of one.
+            meter.write("#\n" * busy_lines)  # And at its first yield, which takes a busy spell.
+        elif pause_every and number % pause_every == 0:
+            time.sleep(2.5)
+
+
+def feed(process, meter, bursts):
     with meter:
-        for number in range(bursts):
-            meter.write(burst(number))
-            meter.flush()
-            assert all(process.stdout.readline() for _ in range(RECORDS_PER_BURST))
-            if number == 0:
-                time.sleep(1)  # The runtime allocates at its first wait, so make sure of one.
-                meter.write("#\n" * 200_000)  # And at its first yield, which takes a busy spell.
+        send_bursts(process, meter, bursts)
     return allocator_calls(process, bursts, ALL_CALLS)
 
 
@@ -106,6 +116,21 @@ def named_pipe(bursts):
     return feed(process, open("meter", "w"), bursts)
 
 
+def named_port(bursts):
+    """Also has a long pause in every 400 bursts, since that's when an idle buffer may be freed."""
+    meter, port = pty.openpty()
+    modes = termios.tcgetattr(port)
+    modes[3] &= ~termios.ECHO
+    termios.tcsetattr(port, termios.TCSANOW, modes)
+    process = start(os.ttyname(port), stdin=DEVNULL, stdout=PIPE)
+    with open(meter, "w") as meter, open(port):
+        # Each line takes a read of its own here, so fewer make a busy spell.
+        send_bursts(process, meter, bursts, busy_lines=20_000, pause_every=400)
+        meter.write("\x04")  # Ctrl-D.
+        meter.flush()
+        return allocator_calls(process, bursts, ALL_CALLS)
+
+
 if not shutil.which("valgrind"):
     with open(os.environ["SKIP_FILE"], "w") as reason:
         reason.write("valgrind isn't installed")
@@ -117,6 +142,7 @@ PAIRS = [
     (bridged, 11_000, 33_000),
     (standard_input, 500, 999),
     (named_pipe, 500, 999),
+    (named_port, 500, 999),
 ]
 for run, few, many in PAIRS:
     short, long = run(few), run(many)
