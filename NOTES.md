@@ -14,9 +14,10 @@ None.
 5. Memory is set aside at startup. Handling a sample never allocates or frees, and a stalled disk
    makes the program wait, and not grow or drop samples.
 6. The filter doesn't drift, however long the cruise: steady gravity comes out unchanged.
-7. No record ever comes from a line that didn't arrive whole, wherever the input is cut.
+7. No record ever comes from a line that didn't arrive whole, wherever the input ends.
 8. Samples that come on time never draw the warning about `--rate`, and it never changes a record.
-9. A line is skipped without a report only if it arrived whole, and is blank or a single comment.
+9. A line is skipped without a report only if its newline arrived, and it's blank or a single
+   comment.
 10. With `--bridge`, no valid record's filtered value mixes readings from both sides of a hole that
     wasn't filled.
 11. Bridging never adds, drops or delays a record, and never changes a record's timestamp, its

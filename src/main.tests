@@ -460,6 +460,36 @@ test "a step that's less than 1 ms from the period isn't a hole" with scenarios 
   })
 }
 
+test "a clock that's set back has samples rejected, and leaves no hole to bridge" with scenarios {
+  input = """
+    0,100,0,0,0,0,0
+    1000,102,0,0,0,0,0
+    2000,104,0,0,0,0,0
+    1000,106,0,0,0,0,0
+    2000,108,0,0,0,0,0
+    3000,110,0,0,0,0,0
+
+    """
+  with_tool(() => {
+    expect run_command("-n 2 -r 1 --bridge 2", input: input) == CommandResult {
+      exit_code: 1,
+      stdout: """
+        0,100.000,100.000,invalid
+        1000,102.000,101.000,invalid
+        2000,104.000,103.000,valid
+        3000,110.000,107.000,valid
+
+        """,
+      stderr: """
+        gravfilter: rejected line 4: timestamp 1000 isn't later than 2000
+        gravfilter: rejected line 5: timestamp 2000 isn't later than 2000
+        gravfilter: records=4 gaps=0 invalid=2 rejected=2 filled=0 suspect=0
+
+        """,
+    }
+  })
+}
+
 test "a live stream gets each hole's report at once, and the warning after it" with scenarios {
   with_tool(() => {
     process = start_command("-n 2400 -r 1 --bridge 1")

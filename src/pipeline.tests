@@ -185,6 +185,30 @@ test "filling one lost sample in 1,000 keeps the swell out of the valid records"
   expect worst_valid_value(run(Settings { ..settings, bridge: 1 }, input)) < 1.0
 }
 
+test "a clock that's set back spoils one filter length of valid records, and no more" {
+  var input = ""
+  for at in 0..6000 {
+    swell = 20_000.0 * (tau * F64(at) / 83.0).sin()
+    input.add("{100 * at - if at < 3000 { 0 } else { 1000 }},{swell.to_fixed(3)},0,0,0,0,0\n")
+  }
+
+  outcome =
+    run(Settings { length: 2400, rate: 10, max_gap_ms: 240_000, gain: 1.0, bridge: 2 }, input)
+  expect outcome.counts == Counts { records: 5990, invalid: 2400, rejected: 10 }
+  expect worst_valid_value(outcome) > 50.0
+  records = outcome.records.lines()
+  others = records[..3000].join("\n") + "\n" + records[5400..].join("\n")
+  expect worst_valid_value(Run { records: others }) < 1.0
+}
+
+test "--bridge only finds false holes if timestamps wander by over a quarter of a period" {
+  (wander_ms, filled) = each((25, 0), (26, 50))
+  times = List.filled_by(100, at => 100 * at + if at % 2 == 0 { -wander_ms } else { wander_ms })
+  settings = Settings { length: 4, rate: 10, max_gap_ms: 400, gain: 1.0, bridge: 2 }
+  outcome = run(settings, times.map(time => "{time},5,0,0,0,0,0\n").join(""))
+  expect outcome.counts == Counts { records: 100, invalid: 4, filled }
+}
+
 fn worst_valid_value(outcome: Run) -> F64 {
   var worst = 0.0
   for record in outcome.records.lines().filter(line => line.ends_with(",valid")) {
