@@ -866,6 +866,186 @@ test "swinging through south without a latitude leaves no hole" with scenarios {
   })
 }
 
+test "a spike comes out as a bell that's as long as the filter" with scenarios {
+  readings = [0, 0, 0, 0, 0, 160, 0, 0, 0, 0, 0]
+  input = List.filled_by(readings.size, at => "{1000 * at},{readings[at]},0,0,0,0,0\n").join("")
+  with_tool(() => {
+    expect run_command("--length 5 --rate 1", input: input) == CommandResult {
+      stdout: """
+        0,0.000,0.000,invalid
+        1000,0.000,0.000,invalid
+        2000,0.000,0.000,invalid
+        3000,0.000,0.000,invalid
+        4000,0.000,0.000,invalid
+        5000,160.000,10.000,valid
+        6000,0.000,40.000,valid
+        7000,0.000,60.000,valid
+        8000,0.000,40.000,valid
+        9000,0.000,10.000,valid
+        10000,0.000,0.000,valid
+
+        """,
+      stderr: "gravfilter: records=11 gaps=0 invalid=5 rejected=0\n",
+    }
+  })
+}
+
+test "a half in the fourth place rounds away from zero, and zero has no sign" with scenarios {
+  input = """
+    0,1.0005,0,0,0,0,0
+    1000,-1.0005,0,0,0,0,0
+    2000,-0.0004,0,0,0,0,0
+    3000,0.9995,0,0,0,0,0
+    4000,1.000499,0,0,0,0,0
+
+    """
+  with_tool(() => {
+    expect run_command("-n 1 -r 1", input: input) == CommandResult {
+      stdout: """
+        0,1.001,1.001,invalid
+        1000,-1.001,-1.001,valid
+        2000,0.000,0.000,valid
+        3000,1.000,1.000,valid
+        4000,1.000,1.000,valid
+
+        """,
+      stderr: "gravfilter: records=5 gaps=0 invalid=1 rejected=0\n",
+    }
+  })
+}
+
+test "any line may begin with a byte-order mark, since files can be joined" with scenarios {
+  input = """
+    \u{feff}0,100,0,0,0,0,0
+    \u{feff}# second file
+    \u{feff}1000,102,0,0,0,0,0
+    2000,104,0,0,0,0,0
+
+    """
+  with_tool(() => {
+    expect run_command("-n 2 -r 1 -", input: input) == CommandResult {
+      stdout: "0,100.000,100.000,invalid\n1000,102.000,101.000,invalid\n"
+        + "2000,104.000,103.000,valid\n",
+      stderr: "gravfilter: records=3 gaps=0 invalid=2 rejected=0\n",
+    }
+  })
+}
+
+test "a filter of one sample at 3 Hz tolerates 334 ms, and no more" with scenarios {
+  input = """
+    0,5,0,0,0,0,0
+    333,6,0,0,0,0,0
+    667,7,0,0,0,0,0
+    1002,8,0,0,0,0,0
+    1335,9,0,0,0,0,0
+
+    """
+  with_tool(() => {
+    expect run_command("-n 1 -r 3", input: input) == CommandResult {
+      stdout: """
+        0,5.000,5.000,invalid
+        333,6.000,6.000,valid
+        667,7.000,7.000,valid
+        1002,8.000,8.000,invalid
+        1335,9.000,9.000,valid
+
+        """,
+      stderr: "gravfilter: records=5 gaps=1 invalid=2 rejected=0\n",
+    }
+  })
+}
+
+test "the ends of each range are accepted, and a report names the field at fault" with scenarios {
+  input = """
+    0,10000000,360,0,90,100,100
+    1000,-10000000,0,0,-90,-100,-100
+    2000.5,1,0,0,0,0,0
+    2000,10000000.1,0,0,0,0,0
+    2000,1,360.1,0,0,0,0
+    2000,1,0,1000.1,0,0,0
+    2000,1,0,0,-90.1,0,0
+    2000,1,0,0,0,100.1,0
+    2000,1,0,0,0,0,-100.1
+    2000,1,0,0,0,0
+    2000,1,0,0,0,0,0,0
+    2000,0,0,1000,90,0,0
+
+    """
+  with_tool(() => {
+    expect run_command("-n 1 -r 1 --cross-coupling 0", input: input) == CommandResult {
+      exit_code: 1,
+      stdout: """
+        0,10000000.000,10000000.000,invalid
+        1000,-10000000.000,-10000000.000,valid
+        2000,4154.027,4154.027,valid
+
+        """,
+      stderr: """
+        gravfilter: rejected line 3: the timestamp isn't a whole number of milliseconds
+        gravfilter: rejected line 4: the reading isn't a number from -10000000 to 10000000
+        gravfilter: rejected line 5: the heading isn't a number from 0 to 360
+        gravfilter: rejected line 6: the speed isn't a number from 0 to 1000
+        gravfilter: rejected line 7: the latitude isn't a number from -90 to 90
+        gravfilter: rejected line 8: the horizontal acceleration isn't a number from -100 to 100
+        gravfilter: rejected line 9: the vertical acceleration isn't a number from -100 to 100
+        gravfilter: rejected line 10: it has fewer than 7 fields
+        gravfilter: rejected line 11: it has more than 7 fields
+        gravfilter: records=3 gaps=0 invalid=1 rejected=9
+
+        """,
+    }
+  })
+}
+
+test "a sample from inside a gap is rejected once the gap has ended" with scenarios {
+  input = """
+    -1000,100,0,0,0,0,0
+    0,102,0,0,0,0,0
+    1000,104,0,0,0,0,0
+    6000,200,0,0,0,0,0
+    3000,900,0,0,0,0,0
+    6000,900,0,0,0,0,0
+    7000,202,0,0,0,0,0
+    8000,204,0,0,0,0,0
+
+    """
+  with_tool(() => {
+    expect run_command("-n 2 -r 1", input: input) == CommandResult {
+      exit_code: 1,
+      stdout: """
+        -1000,100.000,100.000,invalid
+        0,102.000,101.000,invalid
+        1000,104.000,103.000,valid
+        6000,200.000,200.000,invalid
+        7000,202.000,201.000,invalid
+        8000,204.000,203.000,valid
+
+        """,
+      stderr: """
+        gravfilter: rejected line 5: timestamp 3000 isn't later than 6000
+        gravfilter: rejected line 6: timestamp 6000 isn't later than 6000
+        gravfilter: records=6 gaps=1 invalid=4 rejected=2
+
+        """,
+    }
+  })
+}
+
+test "a run that can't start says why in one line, and has no summary" with scenarios {
+  (arguments, complaint) = each(
+    (
+      "-g 2001ms",
+      "--max-gap is longer than the filter, which lasts --length / --rate seconds (see --help)",
+    ),
+    ("missing.csv", `"missing.csv": no such file or folder`),
+  )
+
+  with_tool(() => {
+    expect run_command("-n 2 -r 1 {arguments}", input: "0,100,0,0,0,0,0\n")
+      == CommandResult { exit_code: 2, stderr: "gravfilter: {complaint}\n" }
+  })
+}
+
 test "a wrong setting or a missing file stops it before it starts" with scenarios {
   (arguments, complaint) = each(
     ("-r 1", "--length is needed"),
