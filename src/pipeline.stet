@@ -10,8 +10,13 @@ import ./lowpass {
 import ./output { Output, mgal_text }
 import ./parse { first_empty_field, is_blank_or_comment, is_skipped, parse_sample }
 import ./rate_check { Rate, RateCheck }
+import ./record { Record, record_text, write_record }
+import ./report {
+  Cutoff, Rejection, lapse_text, rejection_text, warning_text, write_lapse, write_rejection,
+  write_warning,
+}
 import ./sample { Fix, Gravity, Sample, max_gravity }
-import ./timeline { Flag, Lapse, StepRules, Timeline }
+import ./timeline { StepRules, Timeline }
 
 part proofs/pipeline
 
@@ -33,15 +38,6 @@ pub data Counts {
   rejected: Int = 0,
   filled: Int = 0,
   suspect: Int = 0,
-}
-
-type Record { time_ms: Int, corrected: Gravity, filtered: Gravity, flag: Flag }
-type Rejection = unreadable(Str) | not_later(time_ms: Int, previous_ms: Int)
-
-// Why a line's newline never came.
-pub table Cutoff | message: Str {
-  ended          | "it has no newline at its end"
-  stopped        | "reading stopped before its end"
 }
 
 // `handled` is each line so far, or none for one that was too long or unfinished. `samples` is
@@ -236,7 +232,7 @@ fn Pipeline.handle_line(edit self, line: Line) {
   @handle_sample(sample)
 }
 
-// This and `write_record` are too long to be inlined unasked, which would cost a replay 3%.
+// This is too long to be inlined unasked, which would slow a replay down.
 inline fn Pipeline.handle_sample(edit self, sample: Sample) {
   spec is_later = (old @timeline).times.last() is not some(last) or sample.time_ms > last
   spec chosen = (old self).fix_for(sample)
@@ -244,7 +240,7 @@ inline fn Pipeline.handle_sample(edit self, sample: Sample) {
 
   // A sample gets either one record or one report of its rejection.
   claim write_record.calls.size == if is_accepted { 1 } else { 0 }
-  claim write_report.calls.size == if is_accepted { 0 } else { 1 }
+  claim write_rejection.calls.size == if is_accepted { 0 } else { 1 }
 
   // The record has the sample's time, and the timeline's verdict on it.
   claim Timeline.admit.calls.size == if chosen is none { 0 } else { 1 }
@@ -304,7 +300,7 @@ inline fn Pipeline.handle_sample(edit self, sample: Sample) {
   // and nothing else.
   claim if is_accepted {
     previous_ms = (old @timeline).times.last() else sample.time_ms
-    report = step_text(@line_number, @timeline.rules, previous_ms, sample.time_ms)
+    report = lapse_text(@line_number, @timeline.rules, previous_ms, sample.time_ms)
     warning = if @rate_check.is_warning_due() { warning_text(@line_number) } else { [] }
     @reports.extends(old @reports, report + warning)
   }
@@ -415,10 +411,10 @@ pub spec fn Pipeline.has_only_rejected(self, earlier: Pipeline) -> Bool {
 }
 
 fn Pipeline.reject(edit self, rejection: Rejection) {
-  claim @reports.extends(old @reports, report_text(@line_number, rejection))
+  claim @reports.extends(old @reports, rejection_text(@line_number, rejection))
   claim @has_only_rejected(old self) and @handled == old @handled
 
-  write_report(edit @reports, @line_number, rejection)
+  write_rejection(edit @reports, @line_number, rejection)
   @counts.rejected += 1
 }
 
@@ -429,102 +425,4 @@ fn to_gravity(mgal: F64) -> Gravity {
 
   (mgal * 1e6).round().to_int(-max_gravity, max_gravity)
     else panic("the ranges of a sample's fields bound its corrected reading")
-}
-
-spec fn record_text(record: Record) -> [u8] {
-  flag = record.flag.name
-  "{record.time_ms}," + mgal_text(record.corrected) + "," + mgal_text(record.filtered) + ",{flag}\n"
-}
-
-inline fn write_record(edit output: Output, record: Record) {
-  claim output.extends(old output, record_text(record))
-
-  output.add_int(record.time_ms)
-  output.add(",")
-  output.add_mgal(record.corrected)
-  output.add(",")
-  output.add_mgal(record.filtered)
-  output.add(match record.flag {
-    :invalid => ",invalid\n"
-    :suspect => ",suspect\n"
-    :valid => ",valid\n"
-  })
-}
-
-spec fn report_text(line_number: Int, rejection: Rejection) -> [u8] {
-  "gravfilter: rejected line {line_number}: " + match rejection {
-    :unreadable(reason) => "{reason}\n"
-    :not_later(time_ms, previous_ms) => "timestamp {time_ms} isn't later than {previous_ms}\n"
-  }
-}
-
-fn write_report(edit output: Output, line_number: Int, rejection: Rejection) {
-  claim output.extends(old output, report_text(line_number, rejection))
-
-  output.add("gravfilter: rejected line ")
-  output.add_int(line_number)
-  output.add(": ")
-  match rejection {
-    :unreadable(reason) => output.add(reason)
-    :not_later(time_ms, previous_ms) => {
-      output.add("timestamp ")
-      output.add_int(time_ms)
-      output.add(" isn't later than ")
-      output.add_int(previous_ms)
-    }
-  }
-
-  output.add("\n")
-}
-
-// The report that a step draws, which is empty unless it's a hole or a gap and `--bridge` is set.
-spec fn step_text(line_number: Int, rules: StepRules, start_ms: Int, end_ms: Int) -> [u8] {
-  most = rules.bridge else return []
-  lost = rules.lost(end_ms - start_ms)
-  if end_ms - start_ms > rules.max_gap_ms {
-    "gravfilter: line {line_number}: gap between {start_ms} and {end_ms}\n"
-  } else if lost > most {
-    "gravfilter: line {line_number}: lost {lost} between {start_ms} and {end_ms}, not filled\n"
-  } else if lost > 0 {
-    "gravfilter: line {line_number}: lost {lost} between {start_ms} and {end_ms}, filled\n"
-  } else {
-    []
-  }
-}
-
-fn write_lapse(edit output: Output, line_number: Int, rules: StepRules, lapse: Lapse, end_ms: Int) {
-  proved require rules.describes(lapse, lapse.start_ms, end_ms)
-  claim output.extends(old output, step_text(line_number, rules, lapse.start_ms, end_ms))
-
-  if rules.bridge is none { return }
-  output.add("gravfilter: line ")
-  output.add_int(line_number)
-  output.add(if lapse.kind is :gap { ": gap" } else { ": lost " })
-  match lapse.kind {
-    :gap => {}
-    :filled(lost) => output.add_int(lost)
-    :unfilled(lost) => output.add_int(lost)
-  }
-
-  output.add(" between ")
-  output.add_int(lapse.start_ms)
-  output.add(" and ")
-  output.add_int(end_ms)
-  output.add(match lapse.kind {
-    :gap => "\n"
-    :filled(_) => ", filled\n"
-    :unfilled(_) => ", not filled\n"
-  })
-}
-
-spec fn warning_text(line_number: Int) -> [u8] {
-  "gravfilter: line {line_number}: the timestamps don't match --rate\n"
-}
-
-fn write_warning(edit output: Output, line_number: Int) {
-  claim output.extends(old output, warning_text(line_number))
-
-  output.add("gravfilter: line ")
-  output.add_int(line_number)
-  output.add(": the timestamps don't match --rate\n")
 }

@@ -1,6 +1,6 @@
 import math { tau }
 import ./parse { BadLine }
-import ./timeline { LapseKind }
+import ./timeline { Lapse, LapseKind }
 
 type Run { records: Text = "", reports: Text = "", counts: Counts = Counts {} }
 
@@ -129,8 +129,8 @@ test "the longest record and reports fit in the room that's kept for them" {
   time_ms = Int.min_value()
   low = -max_gravity
   write_record(edit record, Record { time_ms, corrected: low, filtered: low, flag: :invalid })
-  write_report(edit late, Int.max_value(), :not_later(time_ms, time_ms))
-  write_report(edit unreadable, Int.max_value(), :unreadable(each(BadLine.all).message))
+  write_rejection(edit late, Int.max_value(), :not_later(time_ms, time_ms))
+  write_rejection(edit unreadable, Int.max_value(), :unreadable(each(BadLine.all).message))
 
   // One line can draw both of these.
   rules = StepRules { max_gap_ms: 1 << 55, rate: 1000, bridge: 1000 }
