@@ -5,10 +5,11 @@ import io
 import sockets
 import tasks
 import unix { Stderr }
+import ./counts { Counts }
 import ./input { Input }
 import ./lines { Lines, splits_at_newlines, text_of }
 import ./options { Options }
-import ./pipeline { Counts, Pipeline }
+import ./pipeline { Pipeline }
 
 const input_bytes = 1 << 16
 

@@ -1,13 +1,12 @@
 // The whole path from a line of input to its record, or to the report of why it was rejected. It
 // uses no port, and only `new` allocates.
-import ./bridge { FillCount, fill_hole, made_up_values }
+import ./bridge { FillCount }
 import ./carry { TimedFix }
 import ./corrections { CouplingGain, corrected_reading }
+import ./counts { Counts, filled_count, gap_count }
 import ./lines { Line, Lines }
-import ./lowpass {
-  Length, LowPass, end_alike, ends_within, smoothed, smoothed_forgets, smoothed_is_within,
-}
-import ./output { Output, mgal_text }
+import ./lowpass { Length, end_alike, ends_within, smoothed, smoothed_forgets, smoothed_is_within }
+import ./output { Output }
 import ./parse { first_empty_field, is_blank_or_comment, is_skipped, parse_sample }
 import ./rate_check { Rate, RateCheck }
 import ./record { Record, record_text, write_record }
@@ -16,6 +15,7 @@ import ./report {
   write_warning,
 }
 import ./sample { Fix, Gravity, Sample, max_gravity }
+import ./smoother { Smoother, filter_input }
 import ./timeline { StepRules, Timeline }
 
 part proofs/pipeline
@@ -31,23 +31,13 @@ pub data Settings {
   bridge: FillCount? = none,
 }
 
-pub data Counts {
-  records: Int = 0,
-  gaps: Int = 0,
-  invalid: Int = 0,
-  rejected: Int = 0,
-  filled: Int = 0,
-  suspect: Int = 0,
-}
-
 // `handled` is each line so far, or none for one that was too long or unfinished. `samples` is
 // every sample that was accepted, and `log` is every record that was made.
 pub type Pipeline {
   gain: CouplingGain,
   timeline: Timeline,
   rate_check: RateCheck,
-  filter: LowPass,
-  last_corrected: Gravity = 0,
+  smoother: Smoother,
   last_fix: TimedFix? = none,
   line_number: Int = 0,
   pub readonly counts: Counts = Counts {},
@@ -81,9 +71,9 @@ pub type Pipeline {
   }
 
   // The filter has had the values since the last gap, with its holes filled, and no others.
-  claim @filter.length == @timeline.window
-  claim @filter.seen == filter_input(@log, @timeline.rules)
-  claim if @log.last() is some(record) { @last_corrected == record.corrected }
+  claim @smoother.filter.length == @timeline.window
+  claim @smoother.filter.seen == filter_input(@log, @timeline.rules)
+  claim if @log.last() is some(record) { @smoother.last_corrected == record.corrected }
 
   // The counts are those of the records that were made, and of the gaps and holes between them.
   claim @counts.records == @log.size and @counts.rejected >= 0
@@ -110,30 +100,6 @@ spec fn latest_fix(samples: [Sample]) -> TimedFix? {
   latest = samples.last() else return none
   fix = latest.fix() else return latest_fix(samples[..samples.size - 1])
   TimedFix { time_ms: latest.time_ms, fix }
-}
-
-spec fn gap_count(times: [Int], max_gap_ms: Int) -> Int {
-  if times.size < 2 { return 0 }
-  step_ms = times[times.size - 1] - times[times.size - 2]
-  gap_count(times[..times.size - 1], max_gap_ms) + if step_ms > max_gap_ms { 1 } else { 0 }
-}
-
-spec fn filled_count(times: [Int], rules: StepRules) -> Int {
-  if times.size < 2 { return 0 }
-  step_ms = times[times.size - 1] - times[times.size - 2]
-  filled_count(times[..times.size - 1], rules) + rules.filled(step_ms)
-}
-
-// The records' corrected values since the last gap or the start, with the made-up ones among them.
-spec fn filter_input(log: [Record], rules: StepRules) -> [Int] {
-  latest = log.last() else return []
-  earlier = log[..log.size - 1]
-  previous = earlier.last() else return [latest.corrected]
-  step_ms = latest.time_ms - previous.time_ms
-  if step_ms > rules.max_gap_ms { return [latest.corrected] }
-  filter_input(earlier, rules)
-    + made_up_values(previous.corrected, latest.corrected, rules.filled(step_ms))
-    + [latest.corrected]
 }
 
 // Whether each line but the blank ones and the comments is counted as one record or one rejection.
@@ -165,7 +131,7 @@ pub fn Pipeline.new(settings: Settings) -> Pipeline {
     gain: settings.gain,
     timeline: Timeline(settings.length, rules),
     rate_check: RateCheck(settings.rate),
-    filter: LowPass(settings.length),
+    smoother: Smoother(settings.length),
     records: Output(output_bytes),
     reports: Output(output_bytes),
   }
@@ -255,7 +221,7 @@ inline fn Pipeline.handle_sample(edit self, sample: Sample) {
       and @log == old @log + [record]
       and chosen is some(used)
       and record.corrected == to_gravity(corrected_reading(sample, used, @gain))
-      and record.filtered == smoothed(@filter.seen, @timeline.window)
+      and record.filtered == smoothed(@smoother.filter.seen, @timeline.window)
       and record.flag == @timeline.latest_flag()
   }
 
@@ -315,30 +281,16 @@ inline fn Pipeline.handle_sample(edit self, sample: Sample) {
 
   if sample.fix() is some(own) { @last_fix = TimedFix { time_ms: sample.time_ms, fix: own } }
   corrected = to_gravity(corrected_reading(sample, fix, @gain))
-  if lapse is some(found) {
-    write_lapse(edit @reports, @line_number, @timeline.rules, found, sample.time_ms)
-    match found.kind {
-      :gap => {
-        @counts.gaps += 1
-        @filter.restart()
-      }
-      :filled(lost) => {
-        @counts.filled += lost
-        fill_hole(edit @filter, @last_corrected, corrected, lost)
-      }
-      :unfilled(_) => {}
-    }
-  }
-
-  filtered = @filter.push(corrected)
-  @last_corrected = corrected
+  filtered = @smoother.push(corrected, lapse)
   record = Record { time_ms: sample.time_ms, corrected, filtered, flag }
   write_record(edit @records, record)
+  @counts.add_record(flag, lapse)
   @samples = proof_only(@samples + [sample])
   @log = proof_only(@log + [record])
-  @counts.records += 1
-  if flag is :invalid { @counts.invalid += 1 }
-  if flag is :suspect { @counts.suspect += 1 }
+  if lapse is some(found) {
+    write_lapse(edit @reports, @line_number, @timeline.rules, found, sample.time_ms)
+  }
+
   if @rate_check.observe(sample.time_ms) { write_warning(edit @reports, @line_number) }
 }
 
@@ -403,8 +355,7 @@ pub spec fn Pipeline.has_only_rejected(self, earlier: Pipeline) -> Bool {
     and @counts.records == earlier.counts.records
     and @timeline == earlier.timeline
     and @rate_check == earlier.rate_check
-    and @filter == earlier.filter
-    and @last_corrected == earlier.last_corrected
+    and @smoother == earlier.smoother
     and identical(@last_fix, earlier.last_fix)
     and identical(@samples, earlier.samples)
     and @records == earlier.records
