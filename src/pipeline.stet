@@ -14,7 +14,7 @@ import ./report {
   Cutoff, Rejection, lapse_text, rejection_text, warning_text, write_lapse, write_rejection,
   write_warning,
 }
-import ./sample { Fix, Gravity, Sample, max_gravity }
+import ./sample { Fix, Gravity, Sample, to_gravity }
 import ./smoother { Smoother, filter_input }
 import ./timeline { StepRules, Timeline }
 
@@ -198,87 +198,74 @@ fn Pipeline.handle_line(edit self, line: Line) {
   @handle_sample(sample)
 }
 
-// This is too long to be inlined unasked, which would slow a replay down.
-inline fn Pipeline.handle_sample(edit self, sample: Sample) {
-  spec is_later = (old @timeline).times.last() is not some(last) or sample.time_ms > last
+fn Pipeline.handle_sample(edit self, sample: Sample) {
+  spec is_later = (old @timeline).is_later(sample.time_ms)
   spec chosen = (old self).fix_for(sample)
   spec is_accepted = is_later and chosen is not none
 
-  // A sample gets either one record or one report of its rejection.
-  claim write_record.calls.size == if is_accepted { 1 } else { 0 }
+  // A sample is either accepted once, with the navigation that was chosen, or rejected once.
+  claim Pipeline.accept.calls.size == if is_accepted { 1 } else { 0 }
   claim write_rejection.calls.size == if is_accepted { 0 } else { 1 }
-
-  // The record has the sample's time, and the timeline's verdict on it.
-  claim Timeline.admit.calls.size == if chosen is none { 0 } else { 1 }
-  claim before write_record(_, record) {
-    record.time_ms == sample.time_ms
-      and last Timeline.admit(time_ms: sample.time_ms) returned :accepted(record.flag, _)
+  claim before Pipeline.accept(unchanged, given, used) {
+    identical(unchanged, old self) and identical(given, sample) and identical(chosen, some(used))
   }
 
-  // Its values are the sample's corrected reading, and the filter's output for that.
+  // Nothing else happens to it, so a rejected sample affects no later record.
   claim if is_accepted {
-    @log.last() is some(record)
-      and @log == old @log + [record]
-      and chosen is some(used)
-      and record.corrected == to_gravity(corrected_reading(sample, used, @gain))
-      and record.filtered == smoothed(@smoother.filter.seen, @timeline.window)
-      and record.flag == @timeline.latest_flag()
-  }
-
-  claim if is_accepted { identical(@samples, old @samples + [sample]) }
-
-  // A valid or suspect value is never outside the range of the latest window, which has no gap.
-  claim if is_accepted and @log.last() is some(record) and record.flag is not :invalid {
-    first = @log.size - @timeline.window
-    first > 0 and every i in first..@log.size { not @timeline.has_gap_before(i) }
-  }
-
-  claim every low: Gravity {
-    every high: Gravity {
-      if is_accepted and @log.last() is some(record) and record.flag is not :invalid {
-        if every i in @log.size - @timeline.window..@log.size { low <= @log[i].corrected <= high } {
-          low <= record.filtered <= high
-        }
-      }
-    }
-  } by {
-    filtered_is_within(@log, @timeline.rules, @timeline.window, low, high)
-  }
-
-  // A valid value is what the latest window of records would give alone, and each of the samples
-  // that were lost among them was made up. So it never mixes the two sides of an unfilled hole.
-  claim if is_accepted and @log.last() is some(record) and record.flag is :valid {
-    latest = @log[@log.size - @timeline.window..]
-    record.filtered == smoothed(filter_input(latest, @timeline.rules), @timeline.window)
-      and every i in 1..latest.size {
-        step_ms = latest[i].time_ms - latest[i - 1].time_ms
-        @timeline.rules.filled(step_ms) == @timeline.rules.lost(step_ms)
-      }
-  } by {
-    latest_window_is_enough(@log, @timeline)
-  }
-
-  // A rejected sample affects no later record.
-  claim if not is_accepted { @has_only_rejected(old self) }
-  claim if is_accepted { @counts.rejected == old @counts.rejected }
-
-  // An accepted sample reports the hole or the gap that it ends, then the warning if that's due,
-  // and nothing else.
-  claim if is_accepted {
-    previous_ms = (old @timeline).times.last() else sample.time_ms
-    report = lapse_text(@line_number, @timeline.rules, previous_ms, sample.time_ms)
-    warning = if @rate_check.is_warning_due() { warning_text(@line_number) } else { [] }
-    @reports.extends(old @reports, report + warning)
+    any Pipeline.accept(finished, _, _) returned _ { identical(self, finished) }
+  } else {
+    @has_only_rejected(old self)
   }
 
   claim @handled == old @handled
 
   fix = @fix_for(sample) else return @reject(:unreadable(first_empty_field(sample).message))
-  (flag, lapse) = match @timeline.admit(sample.time_ms) {
-    :not_later(previous_ms) => return @reject(:not_later(sample.time_ms, previous_ms))
-    :accepted(flag, lapse) => (flag, lapse)
+  if @timeline.conflict(sample.time_ms) is some(previous_ms) {
+    return @reject(:not_later(sample.time_ms, previous_ms))
   }
 
+  @accept(sample, fix)
+}
+
+// This is too long to be inlined unasked, which would slow a replay down.
+inline fn Pipeline.accept(edit self, sample: Sample, fix: Fix) {
+  proved require @timeline.is_later(sample.time_ms) and identical(@fix_for(sample), some(fix))
+  claim write_record.calls.size == 1 and Timeline.admit.calls.size == 1
+  claim identical(@samples, old @samples + [sample])
+  claim @counts.rejected == old @counts.rejected and @handled == old @handled
+
+  // The record has the sample's time, and the timeline's verdict on it.
+  claim before write_record(_, record) {
+    record.time_ms == sample.time_ms
+      and last Timeline.admit(time_ms: sample.time_ms) returned (record.flag, _)
+  }
+
+  // Its values are the sample's corrected reading, and the filter's output for that.
+  claim @log.last() is some(record)
+    and @log == old @log + [record]
+    and record.corrected == to_gravity(corrected_reading(sample, fix, @gain))
+    and record.filtered == smoothed(@smoother.filter.seen, @timeline.window)
+    and record.flag == @timeline.latest_flag()
+
+  // The filtered value can be trusted as far as its flag says.
+  claim @has_unbroken_window()
+  claim every low: Gravity {
+    every high: Gravity { @stays_within(low, high) }
+  } by {
+    filtered_is_within(@log, @timeline.rules, @timeline.window, low, high)
+  }
+
+  claim @mixes_no_unfilled_hole() by { latest_window_is_enough(@log, @timeline) }
+
+  // It reports the hole or the gap that it ends, then the warning if that's due, and nothing else.
+  spec previous_ms = (old @timeline).times.last() else sample.time_ms
+  claim @reports.extends(
+    old @reports,
+    lapse_text(@line_number, @timeline.rules, previous_ms, sample.time_ms)
+      + if @rate_check.is_warning_due() { warning_text(@line_number) } else { [] },
+  )
+
+  (flag, lapse) = @timeline.admit(sample.time_ms)
   if sample.fix() is some(own) { @last_fix = TimedFix { time_ms: sample.time_ms, fix: own } }
   corrected = to_gravity(corrected_reading(sample, fix, @gain))
   filtered = @smoother.push(corrected, lapse)
@@ -292,6 +279,38 @@ inline fn Pipeline.handle_sample(edit self, sample: Sample) {
   }
 
   if @rate_check.observe(sample.time_ms) { write_warning(edit @reports, @line_number) }
+}
+
+// If the latest record is valid or suspect, a whole window of records with no gap ends at it.
+spec fn Pipeline.has_unbroken_window(self) -> Bool {
+  record = @log.last() else return false
+  first = @log.size - @timeline.window
+  record.flag is :invalid
+    or (first > 0 and every i in first..@log.size { not @timeline.has_gap_before(i) })
+}
+
+// If it's valid or suspect, its value is in any range that holds that window's corrected values.
+spec fn Pipeline.stays_within(self, low: Int, high: Int) -> Bool {
+  record = @log.last() else return false
+  if record.flag is :invalid { return true }
+  first = @log.size - @timeline.window
+  if first < 0 { return false }
+  is_window_within = every i in first..@log.size { low <= @log[i].corrected <= high }
+  not is_window_within or low <= record.filtered <= high
+}
+
+// If it's valid, its value is what that window would give alone, and each of the samples that were
+// lost in the window was made up. So it never mixes the two sides of an unfilled hole.
+spec fn Pipeline.mixes_no_unfilled_hole(self) -> Bool {
+  record = @log.last() else return false
+  if record.flag is not :valid { return true }
+  if @log.size < @timeline.window { return false }
+  latest = @log[@log.size - @timeline.window..]
+  record.filtered == smoothed(filter_input(latest, @timeline.rules), @timeline.window)
+    and every i in 1..latest.size {
+      step_ms = latest[i].time_ms - latest[i - 1].time_ms
+      @timeline.rules.filled(step_ms) == @timeline.rules.lost(step_ms)
+    }
 }
 
 // Whether the sample's own fields show a hundredth of a knot or more to the east.
@@ -367,13 +386,4 @@ fn Pipeline.reject(edit self, rejection: Rejection) {
 
   write_rejection(edit @reports, @line_number, rejection)
   @counts.rejected += 1
-}
-
-fn to_gravity(mgal: F64) -> Gravity {
-  proved require mgal.abs() <= 2.1e7
-  claim never panics
-  claim (F64(result) - mgal * 1e6).abs() <= 0.51
-
-  (mgal * 1e6).round().to_int(-max_gravity, max_gravity)
-    else panic("the ranges of a sample's fields bound its corrected reading")
 }

@@ -1,5 +1,6 @@
 import math { tau }
 import ./parse { BadLine }
+import ./sample { max_gravity }
 import ./timeline { Lapse, LapseKind }
 
 type Run { records: Text = "", reports: Text = "", counts: Counts = Counts {} }

@@ -34,3 +34,12 @@ pub fn Sample.fix(self) -> Fix? {
 // limit has room for the largest reading and both of the largest corrections.
 pub type Gravity = Int where -max_gravity <= it <= max_gravity
 pub const max_gravity = 30_000_000_000_000
+
+pub fn to_gravity(mgal: F64) -> Gravity {
+  proved require mgal.abs() <= 2.1e7
+  claim never panics
+  claim (F64(result) - mgal * 1e6).abs() <= 0.51
+
+  (mgal * 1e6).round().to_int(-max_gravity, max_gravity)
+    else panic("the ranges of a sample's fields bound its corrected reading")
+}

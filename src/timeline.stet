@@ -10,8 +10,6 @@ pub type Flag = invalid | suspect | valid
 pub data Lapse { start_ms: Int, kind: LapseKind }
 pub type LapseKind = gap | filled(lost: FillCount) | unfilled(lost: Size)
 
-pub type Verdict = not_later(previous_ms: Int) | accepted(flag: Flag, lapse: Lapse?)
-
 // How a step between two accepted samples is judged. Without `bridge`, no step is a hole.
 pub data StepRules { max_gap_ms: Size, rate: Rate, bridge: FillCount? = none }
 
@@ -37,7 +35,7 @@ pub spec fn StepRules.describes(self, lapse: Lapse?, start_ms: Int, end_ms: Int)
 }
 
 fn StepRules.find_lapse(self, start_ms: Int, end_ms: Int) -> Lapse? {
-  require start_ms < end_ms
+  proved require start_ms < end_ms
   claim @describes(result, start_ms, end_ms)
 
   // A sample that's on time never ends a hole.
@@ -107,35 +105,40 @@ pub fn Timeline.would_be_gap(self, time_ms: Int) -> Bool {
   @previous_ms is some(previous) and i128(time_ms) - i128(previous) > @rules.max_gap_ms
 }
 
-pub fn Timeline.admit(edit self, time_ms: Int) -> Verdict {
+pub spec fn Timeline.is_later(self, time_ms: Int) -> Bool {
+  @times.last() is not some(last) or time_ms > last
+}
+
+// Returns the last accepted sample's time if this one isn't later, and so has to be rejected.
+pub fn Timeline.conflict(self, time_ms: Int) -> Int? {
   claim never allocates
   claim never frees
+  claim result == if @is_later(time_ms) { none } else { @times.last() }
+
+  previous_ms = try @previous_ms
+  if time_ms <= previous_ms { previous_ms } else { none }
+}
+
+// Takes an accepted sample's time, and returns its flag, with the gap or the hole that it ends.
+pub fn Timeline.admit(edit self, time_ms: Int) -> (Flag, Lapse?) {
+  claim never allocates
+  claim never frees
+  proved require @is_later(time_ms)
   claim @window == old @window and @rules == old @rules
-
-  // A sample is rejected exactly when it isn't later than the last, and then it leaves no trace.
-  claim (result is :not_later(_)) == ((old @times).last() is some(last) and time_ms <= last)
-  claim if result is :not_later(_) { self == old self } else { @times == old @times + [time_ms] }
-
-  claim if result is :accepted(flag, _) { flag == @latest_flag() }
-  claim if result is :accepted(_, lapse) {
-    if (old @times).last() is some(last) {
-      @rules.describes(lapse, last, time_ms)
-    } else {
-      lapse is none
-    }
+  claim @times == old @times + [time_ms]
+  claim result.0 == @latest_flag()
+  claim if (old @times).last() is some(last) {
+    @rules.describes(result.1, last, time_ms)
+  } else {
+    result.1 is none
   }
 
-  var lapse: Lapse? = none
-  if @previous_ms is some(previous) {
-    if time_ms <= previous { return :not_later(previous) }
-    lapse = @rules.find_lapse(previous, time_ms)
-  }
-
+  lapse = if @previous_ms is some(previous) { @rules.find_lapse(previous, time_ms) } else { none }
   if lapse?.kind is some(:gap) { @run = 1 } else if @run <= @window { @run += 1 }
   if lapse?.kind is some(:unfilled(_)) { @suspect_left = @window }
   is_suspect = @suspect_left > 0
   if is_suspect { @suspect_left -= 1 }
   @previous_ms = time_ms
   @times = proof_only(@times + [time_ms])
-  :accepted(if @run <= @window { :invalid } else if is_suspect { :suspect } else { :valid }, lapse)
+  (if @run <= @window { :invalid } else if is_suspect { :suspect } else { :valid }, lapse)
 }

@@ -3,11 +3,15 @@
 fn verdicts(times: [Int], bridge: FillCount? = none) -> Text {
   var timeline = Timeline(3, StepRules { max_gap_ms: 30, rate: 100, bridge }), letters = ""
   for time in times {
+    if timeline.conflict(time) is not none {
+      letters.add("x")
+      continue
+    }
+
     letters.add(match timeline.admit(time) {
-      :not_later(_) => "x"
-      :accepted(:invalid, lapse) => if lapse?.kind is some(:gap) { "G" } else { "-" }
-      :accepted(:suspect, _) => "?"
-      :accepted(:valid, _) => "V"
+      (:invalid, lapse) => if lapse?.kind is some(:gap) { "G" } else { "-" }
+      (:suspect, _) => "?"
+      (:valid, _) => "V"
     })
   }
 
