@@ -1,5 +1,5 @@
 // The corrections for the ship's motion. Each is in mGal, and is added to the reading.
-import ./sample { Fix, Sample }
+import ./sample { Navigation, Sample }
 
 part proofs/corrections
 
@@ -30,22 +30,22 @@ type Sine = F64 where -1.0 <= it <= 1.0
 type LatitudeCosine = F64 where 0.0 <= it <= 1.0
 data Angles { sin_heading: Sine, cos_heading: Sine, cos_latitude: LatitudeCosine }
 
-fn angles_of(fix: Fix) -> Angles {
+fn angles_of(navigation: Navigation) -> Angles {
   // Every heading from 1° to 179° goes east.
-  tested claim if 1.0 <= fix.heading <= 179.0 { result.sin_heading >= 0.017 }
+  tested claim if 1.0 <= navigation.heading <= 179.0 { result.sin_heading >= 0.017 }
 
-  heading = fix.heading.to_radians()
+  heading = navigation.heading.to_radians()
   Angles {
     sin_heading: heading.sin(),
     cos_heading: heading.cos(),
-    cos_latitude: fix.latitude.to_radians().cos(),
+    cos_latitude: navigation.latitude.to_radians().cos(),
   }
 }
 
-fn motion_of(sample: Sample, fix: Fix, angles: Angles) -> Motion {
+fn motion_of(sample: Sample, navigation: Navigation, angles: Angles) -> Motion {
   direction = Motion { east: angles.sin_heading, north: angles.cos_heading }
   accelerations = Motion { horizontal: sample.horizontal, vertical: sample.vertical }
-  direction * (fix.speed * knot) + accelerations
+  direction * (navigation.speed * knot) + accelerations
 }
 
 // A ship that moves over the turning, curved Earth is lighter by this much.
@@ -72,35 +72,35 @@ fn cross_coupling(motion: Motion, gain: CouplingGain) -> F64 {
   -gain * motion.horizontal * motion.vertical
 }
 
-fn corrected_at(sample: Sample, fix: Fix, angles: Angles, gain: CouplingGain) -> F64 {
-  motion = motion_of(sample, fix, angles)
+fn corrected_at(sample: Sample, navigation: Navigation, angles: Angles, gain: CouplingGain) -> F64 {
+  motion = motion_of(sample, navigation, angles)
   sample.reading + eotvos(motion, angles.cos_latitude) + cross_coupling(motion, gain)
 }
 
 // Returns the sample's reading in mGal, with its own cross-coupling correction and the Eötvös
-// correction for `fix`.
-pub fn corrected_reading(sample: Sample, fix: Fix, gain: CouplingGain) -> F64 {
+// correction for `navigation`.
+pub fn corrected_reading(sample: Sample, navigation: Navigation, gain: CouplingGain) -> F64 {
   claim never allocates
   claim never frees
   spec coupling = -gain * sample.horizontal * sample.vertical
-  spec east_knots = fix.speed * fix.heading.to_radians().sin()
-  spec north_knots = fix.speed * fix.heading.to_radians().cos()
+  spec east_knots = navigation.speed * navigation.heading.to_radians().sin()
+  spec north_knots = navigation.speed * navigation.heading.to_radians().cos()
 
   // A ship at rest gets no Eötvös correction, whatever its heading and latitude.
-  claim if fix.speed == 0.0 { result == sample.reading + coupling }
+  claim if navigation.speed == 0.0 { result == sample.reading + coupling }
 
   // Making a hundredth of a knot to the east raises it, even at a pole.
   claim if east_knots >= 0.01 { result > sample.reading + coupling }
 
   // It's the textbook's formula in knots, to a thousandth of a mGal.
-  spec textbook = 7.5027761 * east_knots * fix.latitude.to_radians().cos()
+  spec textbook = 7.5027761 * east_knots * navigation.latitude.to_radians().cos()
     + 0.0041540274 * (east_knots * east_knots + north_knots * north_knots)
   claim (result - (sample.reading + textbook + coupling)).abs() <= 0.001
 
   // No sample or gain takes it out of the filter's range.
   claim result.abs() <= 2.1e7
 
-  angles = angles_of(fix)
-  proof corrections_add_up(sample, fix, angles, gain)
-  corrected_at(sample, fix, angles, gain)
+  angles = angles_of(navigation)
+  proof corrections_add_up(sample, navigation, angles, gain)
+  corrected_at(sample, navigation, angles, gain)
 }

@@ -1,6 +1,6 @@
 import ./sample { Heading, Latitude, Speed }
 
-const at_rest = Fix { heading: 0.0, speed: 0.0, latitude: 0.0 }
+const at_rest = Navigation { heading: 0.0, speed: 0.0, latitude: 0.0 }
 
 const calm = Sample {
   time_ms: 0,
@@ -14,7 +14,7 @@ const calm = Sample {
 
 // With no reading and no accelerations, only the Eötvös correction is left.
 fn eotvos_at(heading: Heading, speed: Speed, latitude: Latitude) -> F64 {
-  corrected_reading(calm, Fix { heading, speed, latitude }, 1.0)
+  corrected_reading(calm, Navigation { heading, speed, latitude }, 1.0)
 }
 
 test "ten knots at the equator, toward each point of the compass" {
@@ -36,13 +36,14 @@ test "it agrees with the textbook's formula in knots" (
   expect (eotvos_at(heading, speed, latitude) - textbook).abs() <= 0.0005 * speed + 1e-12
 }
 
-test "a ship at rest gets no Eötvös correction" (sample: Sample, fix: Fix) {
-  expect corrected_reading(sample, Fix { ..fix, speed: 0.0 }, 0.0) == sample.reading
+test "a ship at rest gets no Eötvös correction" (sample: Sample, navigation: Navigation) {
+  expect corrected_reading(sample, Navigation { ..navigation, speed: 0.0 }, 0.0) == sample.reading
 }
 
 test "the angles are in range all around the compass, and from pole to pole" {
   for degrees in 0..=360 {
-    angles = angles_of(Fix { ..at_rest, heading: F64(degrees), latitude: F64(degrees - 180) / 2.0 })
+    angles =
+      angles_of(Navigation { ..at_rest, heading: F64(degrees), latitude: F64(degrees - 180) / 2.0 })
     expect (angles.sin_heading.powi(2) + angles.cos_heading.powi(2) - 1.0).abs() <= 1e-15
     expect angles.cos_latitude > 0.0
   }

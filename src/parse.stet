@@ -67,11 +67,6 @@ pub fn parse_sample(line: [u8]) -> Sample {
   sample
 }
 
-// What to report of a sample that's rejected for lacking a fix.
-pub fn first_empty_field(sample: Sample) -> BadLine {
-  if sample.heading is none { :heading } else if sample.speed is none { :speed } else { :latitude }
-}
-
 // What's left of a line, which is none once its last field has been read.
 type Fields { rest: [u8]? }
 

@@ -23,16 +23,15 @@ fn field_text(number: F64?) -> Text {
 
 test "a sample lacks a fix if any of its three fields is empty or white space" {
   blank = each("", " ", " \t\r")
-  (navigation, first) = each(
-    ("{blank},4,5", BadLine.heading),
-    ("3,{blank},5", BadLine.speed),
-    ("3,4,{blank}", BadLine.latitude),
-    ("3,{blank},{blank}", BadLine.speed),
-    ("{blank},{blank},{blank}", BadLine.heading),
+  navigation = each(
+    "{blank},4,5",
+    "3,{blank},5",
+    "3,4,{blank}",
+    "3,{blank},{blank}",
+    "{blank},{blank},{blank}",
   )
 
-  sample = parse_sample("1,2,{navigation},6,7")
-  expect sample.fix() is none and first_empty_field(sample) == first
+  expect parse_sample("1,2,{navigation},6,7").fix() is none
 }
 
 test "without a fix, what's given is still checked, and the other fields are still required" {

@@ -1,20 +1,20 @@
 // The whole path from a line of input to its record, or to the report of why it was rejected. It
 // uses no port, and only `new` allocates.
 import ./bridge { FillCount }
-import ./carry { TimedFix }
+import ./carry { Carrier }
 import ./corrections { CouplingGain, corrected_reading }
 import ./counts { Counts, filled_count, gap_count }
 import ./lines { Line, Lines }
 import ./lowpass { Length, end_alike, ends_within, smoothed, smoothed_forgets, smoothed_is_within }
 import ./output { Output }
-import ./parse { first_empty_field, is_blank_or_comment, is_skipped, parse_sample }
+import ./parse { is_blank_or_comment, is_skipped, parse_sample }
 import ./rate_check { Rate, RateCheck }
 import ./record { Record, record_text, write_record }
 import ./report {
   Cutoff, Rejection, lapse_text, rejection_text, warning_text, write_lapse, write_rejection,
   write_warning,
 }
-import ./sample { Fix, Gravity, Sample, to_gravity }
+import ./sample { Gravity, Navigation, Sample, to_gravity }
 import ./smoother { Smoother, filter_input }
 import ./timeline { StepRules, Timeline }
 
@@ -31,20 +31,19 @@ pub data Settings {
   bridge: FillCount? = none,
 }
 
-// `handled` is each line so far, or none for one that was too long or unfinished. `samples` is
-// every sample that was accepted, and `log` is every record that was made.
+// `handled` is each line so far, or none for one that was too long or unfinished. `log` is every
+// record that was made.
 pub type Pipeline {
   gain: CouplingGain,
   timeline: Timeline,
+  carrier: Carrier,
   rate_check: RateCheck,
   smoother: Smoother,
-  last_fix: TimedFix? = none,
   line_number: Int = 0,
   pub readonly counts: Counts = Counts {},
   pub readonly records: Output,
   pub readonly reports: Output,
   pub readonly handled: ProofOnly<List<List<u8>?>> = proof_only([]),
-  samples: ProofOnly<List<Sample>> = proof_only([]),
   log: ProofOnly<List<Record>> = proof_only([]),
 }
   claim @line_number == @handled.size
@@ -56,19 +55,9 @@ pub type Pipeline {
   // The rate is checked against the accepted samples, and no others.
   claim @rate_check.times == @timeline.times
 
-  // The fix that's kept is that of the last accepted sample that had one.
-  claim @samples.map(sample => sample.time_ms) == @timeline.times
-  claim identical(@last_fix, latest_fix(@samples))
-
-  // No field is carried for more than 10,000 ms, or across a gap.
-  claim (@last_fix is none) == (@timeline.times.size == 0)
-  claim if @last_fix is some(kept) {
-    every i in 0..@timeline.times.size {
-      if @timeline.times[i] > kept.time_ms {
-        @timeline.times[i] - kept.time_ms <= 10_000 and not @timeline.has_gap_before(i)
-      }
-    }
-  }
+  // Only accepted samples give a fix, and no field is carried for too long or across a gap.
+  claim @carrier.samples.map(sample => sample.time_ms) == @timeline.times
+  claim @carrier.has_kept_its_limits(@timeline)
 
   // The filter has had the values since the last gap, with its holes filled, and no others.
   claim @smoother.filter.length == @timeline.window
@@ -94,12 +83,6 @@ spec fn Pipeline.has_settings_of(self, earlier: Pipeline) -> Bool {
     and @timeline.window == earlier.timeline.window
     and @timeline.rules == earlier.timeline.rules
     and @rate_check.rate == earlier.rate_check.rate
-}
-
-spec fn latest_fix(samples: [Sample]) -> TimedFix? {
-  latest = samples.last() else return none
-  fix = latest.fix() else return latest_fix(samples[..samples.size - 1])
-  TimedFix { time_ms: latest.time_ms, fix }
 }
 
 // Whether each line but the blank ones and the comments is counted as one record or one rejection.
@@ -130,6 +113,7 @@ pub fn Pipeline.new(settings: Settings) -> Pipeline {
   Pipeline {
     gain: settings.gain,
     timeline: Timeline(settings.length, rules),
+    carrier: Carrier(),
     rate_check: RateCheck(settings.rate),
     smoother: Smoother(settings.length),
     records: Output(output_bytes),
@@ -199,15 +183,14 @@ fn Pipeline.handle_line(edit self, line: Line) {
 }
 
 fn Pipeline.handle_sample(edit self, sample: Sample) {
-  spec is_later = (old @timeline).is_later(sample.time_ms)
-  spec chosen = (old self).fix_for(sample)
-  spec is_accepted = is_later and chosen is not none
+  spec is_accepted = (old @timeline).is_later(sample.time_ms)
+    and (old @carrier).navigation_for(sample, old @timeline) succeeds
 
-  // A sample is either accepted once, with the navigation that was chosen, or rejected once.
+  // A sample is either accepted once or rejected once.
   claim Pipeline.accept.calls.size == if is_accepted { 1 } else { 0 }
   claim write_rejection.calls.size == if is_accepted { 0 } else { 1 }
-  claim before Pipeline.accept(unchanged, given, used) {
-    identical(unchanged, old self) and identical(given, sample) and identical(chosen, some(used))
+  claim before Pipeline.accept(unchanged, given, _) {
+    identical(unchanged, old self) and identical(given, sample)
   }
 
   // Nothing else happens to it, so a rejected sample affects no later record.
@@ -219,19 +202,24 @@ fn Pipeline.handle_sample(edit self, sample: Sample) {
 
   claim @handled == old @handled
 
-  fix = @fix_for(sample) else return @reject(:unreadable(first_empty_field(sample).message))
+  navigation = @carrier.navigation_for(sample, @timeline) catch refusal {
+    return @reject(:lacks_fix(refusal.first_empty))
+  }
+
   if @timeline.conflict(sample.time_ms) is some(previous_ms) {
     return @reject(:not_later(sample.time_ms, previous_ms))
   }
 
-  @accept(sample, fix)
+  @accept(sample, navigation)
 }
 
 // This is too long to be inlined unasked, which would slow a replay down.
-inline fn Pipeline.accept(edit self, sample: Sample, fix: Fix) {
-  proved require @timeline.is_later(sample.time_ms) and identical(@fix_for(sample), some(fix))
+inline fn Pipeline.accept(edit self, sample: Sample, navigation: Navigation) {
+  proved require @timeline.is_later(sample.time_ms)
+  proved require @carrier.navigation_for(sample, @timeline) returns chosen
+    and identical(chosen, navigation)
   claim write_record.calls.size == 1 and Timeline.admit.calls.size == 1
-  claim identical(@samples, old @samples + [sample])
+  claim identical(@carrier.samples, old @carrier.samples + [sample])
   claim @counts.rejected == old @counts.rejected and @handled == old @handled
 
   // The record has the sample's time, and the timeline's verdict on it.
@@ -243,7 +231,7 @@ inline fn Pipeline.accept(edit self, sample: Sample, fix: Fix) {
   // Its values are the sample's corrected reading, and the filter's output for that.
   claim @log.last() is some(record)
     and @log == old @log + [record]
-    and record.corrected == to_gravity(corrected_reading(sample, fix, @gain))
+    and record.corrected == to_gravity(corrected_reading(sample, navigation, @gain))
     and record.filtered == smoothed(@smoother.filter.seen, @timeline.window)
     and record.flag == @timeline.latest_flag()
 
@@ -266,13 +254,12 @@ inline fn Pipeline.accept(edit self, sample: Sample, fix: Fix) {
   )
 
   (flag, lapse) = @timeline.admit(sample.time_ms)
-  if sample.fix() is some(own) { @last_fix = TimedFix { time_ms: sample.time_ms, fix: own } }
-  corrected = to_gravity(corrected_reading(sample, fix, @gain))
+  @carrier.observe(sample)
+  corrected = to_gravity(corrected_reading(sample, navigation, @gain))
   filtered = @smoother.push(corrected, lapse)
   record = Record { time_ms: sample.time_ms, corrected, filtered, flag }
   write_record(edit @records, record)
   @counts.add_record(flag, lapse)
-  @samples = proof_only(@samples + [sample])
   @log = proof_only(@log + [record])
   if lapse is some(found) {
     write_lapse(edit @reports, @line_number, @timeline.rules, found, sample.time_ms)
@@ -313,59 +300,6 @@ spec fn Pipeline.mixes_no_unfilled_hole(self) -> Bool {
     }
 }
 
-// Whether the sample's own fields show a hundredth of a knot or more to the east.
-spec fn goes_east(sample: Sample) -> Bool {
-  heading = sample.heading else return false
-  speed = sample.speed else return false
-  speed * heading.to_radians().sin() >= 0.01
-}
-
-spec fn without_eotvos(sample: Sample, gain: CouplingGain) -> F64 {
-  sample.reading + -gain * sample.horizontal * sample.vertical
-}
-
-// The navigation to correct a sample by, or none if it lacks a fix and nothing can be carried to
-// it.
-fn Pipeline.fix_for(self, sample: Sample) -> Fix? {
-  // A sample with a fix is never refused here, and any other only for the three reasons.
-  claim if sample.fix() is not none {
-    identical(result, sample.fix())
-  } else if latest_fix(@samples) is some(kept) and @timeline.times.last() is some(previous_ms) {
-    (result is none)
-      == (sample.time_ms - kept.time_ms > 10_000
-        or sample.time_ms - previous_ms > @timeline.rules.max_gap_ms)
-  } else {
-    result is none
-  }
-
-  // A heading, a speed or a latitude that the sample gives is always the one that's used.
-  claim if result is some(used) {
-    (sample.heading is none or sample.heading == used.heading)
-      and (sample.speed is none or sample.speed == used.speed)
-      and (sample.latitude is none or sample.latitude == used.latitude)
-  }
-
-  // One that it leaves empty comes from the last accepted sample that had a fix.
-  claim if result is some(used) and latest_fix(@samples) is some(kept) {
-    (sample.heading is not none or used.heading == kept.fix.heading)
-      and (sample.speed is not none or used.speed == kept.fix.speed)
-      and (sample.latitude is not none or used.latitude == kept.fix.latitude)
-  }
-
-  // With a fix or without, a ship at rest gets no Eötvös correction, and going east raises it.
-  claim if result is some(used) and corrected_reading(sample, used, @gain) returns mgal {
-    if sample.speed == 0.0 { mgal == without_eotvos(sample, @gain) }
-  }
-
-  claim if result is some(used) and corrected_reading(sample, used, @gain) returns mgal {
-    if goes_east(sample) { mgal > without_eotvos(sample, @gain) }
-  }
-
-  if sample.fix() is some(own) { return own }
-  if @timeline.would_be_gap(sample.time_ms) { return none }
-  (try @last_fix).carry_to(sample)
-}
-
 // Whether one report with the latest line's number was added, and the rest is as it was.
 pub spec fn Pipeline.has_only_rejected(self, earlier: Pipeline) -> Bool {
   beginning = earlier.reports.added + "gravfilter: rejected line {@line_number}: "
@@ -375,8 +309,7 @@ pub spec fn Pipeline.has_only_rejected(self, earlier: Pipeline) -> Bool {
     and @timeline == earlier.timeline
     and @rate_check == earlier.rate_check
     and @smoother == earlier.smoother
-    and identical(@last_fix, earlier.last_fix)
-    and identical(@samples, earlier.samples)
+    and identical(@carrier, earlier.carrier)
     and @records == earlier.records
 }
 

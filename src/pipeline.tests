@@ -1,4 +1,5 @@
 import math { tau }
+import ./carry { NavigationField }
 import ./parse { BadLine }
 import ./sample { max_gravity }
 import ./timeline { Lapse, LapseKind }
@@ -126,12 +127,14 @@ test "nothing is lost when the reports of holes fill their buffer" {
 }
 
 test "the longest record and reports fit in the room that's kept for them" {
-  var record = Output(1000), late = Output(1000), unreadable = Output(1000), warning = Output(1000)
+  var record = Output(1000), late = Output(1000), unreadable = Output(1000)
+  var refused = Output(1000), warning = Output(1000)
   time_ms = Int.min_value()
   low = -max_gravity
   write_record(edit record, Record { time_ms, corrected: low, filtered: low, flag: :invalid })
   write_rejection(edit late, Int.max_value(), :not_later(time_ms, time_ms))
   write_rejection(edit unreadable, Int.max_value(), :unreadable(each(BadLine.all).message))
+  write_rejection(edit refused, Int.max_value(), :lacks_fix(each(NavigationField.all)))
 
   // One line can draw both of these.
   rules = StepRules { max_gap_ms: 1 << 55, rate: 1000, bridge: 1000 }
@@ -141,7 +144,8 @@ test "the longest record and reports fit in the room that's kept for them" {
   lapse = Lapse { start_ms: time_ms, kind }
   write_lapse(edit warning, Int.max_value(), rules, lapse, time_ms + step_ms)
   write_warning(edit warning, Int.max_value())
-  expect [record, late, unreadable, warning].all(output => output.pending().size <= max_entry_bytes)
+  outputs = [record, late, unreadable, refused, warning]
+  expect outputs.all(output => output.pending().size <= max_entry_bytes)
 }
 
 test "the largest fields and gain stay in range" {

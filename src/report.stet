@@ -1,9 +1,14 @@
 // The lines that standard error gets during a run: the report of a rejection, the report of a hole
 // or a gap, and the warning about `--rate`. Each `_text` function says what its writer has to add.
+import ./carry { NavigationField }
 import ./output { Output }
+import ./parse { BadLine }
 import ./timeline { Lapse, StepRules }
 
-pub type Rejection = unreadable(Str) | not_later(time_ms: Int, previous_ms: Int)
+pub type Rejection =
+  | unreadable(Str)
+  | lacks_fix(first_empty: NavigationField)
+  | not_later(time_ms: Int, previous_ms: Int)
 
 // Why a line's newline never came.
 pub table Cutoff | message: Str {
@@ -11,9 +16,17 @@ pub table Cutoff | message: Str {
   stopped        | "reading stopped before its end"
 }
 
+// An empty field that can't be carried is reported in the same words as one that isn't a number.
+table empty_field_message(field: NavigationField) -> Str {
+  :heading  => BadLine.heading.message
+  :speed    => BadLine.speed.message
+  :latitude => BadLine.latitude.message
+}
+
 pub spec fn rejection_text(line_number: Int, rejection: Rejection) -> [u8] {
   "gravfilter: rejected line {line_number}: " + match rejection {
     :unreadable(reason) => "{reason}\n"
+    :lacks_fix(field) => "{empty_field_message(field)}\n"
     :not_later(time_ms, previous_ms) => "timestamp {time_ms} isn't later than {previous_ms}\n"
   }
 }
@@ -26,6 +39,7 @@ pub fn write_rejection(edit output: Output, line_number: Int, rejection: Rejecti
   output.add(": ")
   match rejection {
     :unreadable(reason) => output.add(reason)
+    :lacks_fix(field) => output.add(empty_field_message(field))
     :not_later(time_ms, previous_ms) => {
       output.add("timestamp ")
       output.add_int(time_ms)

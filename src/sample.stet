@@ -18,16 +18,23 @@ pub data Sample {
   vertical: Acceleration,
 }
 
-// All that the Eötvös correction needs from the navigation.
-pub data Fix { heading: Heading, speed: Speed, latitude: Latitude }
+// All that the Eötvös correction needs. Some of its fields may have been carried from a fix.
+pub data Navigation { heading: Heading, speed: Speed, latitude: Latitude }
+
+// The navigation of a sample that gave all three fields itself.
+pub data Fix { time_ms: Int, navigation: Navigation }
 
 pub fn Sample.fix(self) -> Fix? {
   claim (result is none) == (@heading is none or @speed is none or @latitude is none)
   claim if result is some(fix) {
-    @heading == fix.heading and @speed == fix.speed and @latitude == fix.latitude
+    @time_ms == fix.time_ms
+      and @heading == fix.navigation.heading
+      and @speed == fix.navigation.speed
+      and @latitude == fix.navigation.latitude
   }
 
-  Fix { heading: try @heading, speed: try @speed, latitude: try @latitude }
+  navigation = Navigation { heading: try @heading, speed: try @speed, latitude: try @latitude }
+  Fix { time_ms: @time_ms, navigation }
 }
 
 // Corrected gravity in nGal, a millionth of a mGal. It's a whole number so that sums are exact. The
