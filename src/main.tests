@@ -1,19 +1,17 @@
 // These tests run the real main on a simulated machine.
-import system { Disk, FakeDisk, FakeLog, FakeStdin, FakeStdout }
-import unix { FakeStderr, SignalKind }
-import server/scenarios { CommandResult, becomes_true, run_command, start_command, write_file }
+import server/scenarios { CommandResult, becomes_true, run_command, start_command }
 import ./lowpass { LowPass }
 import ./pipeline { Settings }
 
-const survey_line = "0,100,0,0,0,0,0\n1000,200,0,0,0,2,3\n2000,300,90,10,60,0,0\n"
-const filtered_line = """
+pub const survey_line = "0,100,0,0,0,0,0\n1000,200,0,0,0,2,3\n2000,300,90,10,60,0,0\n"
+pub const filtered_line = """
   0,100.000,100.000,invalid
   1000,194.000,147.000,invalid
   2000,337.929,265.965,valid
 
   """
 
-fn with_tool(scene: fn()) {
+pub fn with_tool(scene: fn()) {
   scenarios.run(main, autostart: false, files: [("line.csv", survey_line)], scene)
 }
 
@@ -47,95 +45,6 @@ test "an unbroken stream has no gaps, though its timestamps are rounded" with sc
     input = [0, 333, 667, 1000, 1333, 1667].map(time => "{time},5,0,0,0,0,0\n").join("")
     expect run_command("-n 1 -r 3", input: input).stderr
       == "gravfilter: records=6 gaps=0 invalid=1 rejected=0\n"
-  })
-}
-
-test "a byte-order mark doesn't cost a file its first sample" with scenarios {
-  with_tool(() => {
-    expect run_command("-n 2 -r 1", input: "\u{feff}{survey_line}").stdout == filtered_line
-  })
-}
-
-test "a line that's too long is rejected, and the stream goes on" with scenarios {
-  with_tool(() => {
-    expect run_command("-n 2 -r 1", input: "{"9".repeat(input_bytes)}\n{survey_line}")
-      == CommandResult {
-        exit_code: 1,
-        stdout: filtered_line,
-        stderr: "gravfilter: rejected line 1: it's too long\n"
-          + "gravfilter: records=3 gaps=0 invalid=2 rejected=1\n",
-      }
-  })
-}
-
-test "a file that's cut inside its last number gives no record for that line" with scenarios {
-  cut_file = "0,980100,0,0,0,2,12.5\n1000,980100,0,0,0,2,12.5\n2000,980100,0,0,0,2,1"
-  with_tool(() => {
-    write_file("line.csv", cut_file)
-    expect run_command("-n 1 -r 1 --cross-coupling 10 line.csv") == CommandResult {
-      exit_code: 1,
-      stdout: "0,979850.000,979850.000,invalid\n1000,979850.000,979850.000,valid\n",
-      stderr: "gravfilter: rejected line 3: it has no newline at its end\n"
-        + "gravfilter: records=2 gaps=0 invalid=1 rejected=1\n",
-    }
-  })
-}
-
-test "a last line that's cut between its CR and its LF makes no gap" with scenarios {
-  input = "0,100,0,0,0,0,0\r\n1000,102,0,0,0,0,0\r\n2000,104,0,0,0,0,0\r\n9000,106,0,0,0,0,0\r"
-  with_tool(() => {
-    expect run_command("-n 2 -r 1", input: input) == CommandResult {
-      exit_code: 1,
-      stdout: "0,100.000,100.000,invalid\n1000,102.000,101.000,invalid\n"
-        + "2000,104.000,103.000,valid\n",
-      stderr: "gravfilter: rejected line 4: it has no newline at its end\n"
-        + "gravfilter: records=3 gaps=0 invalid=2 rejected=1\n",
-    }
-  })
-}
-
-test "whatever follows the last newline is rejected, even if it's no sample" with scenarios {
-  tail = each("# end of li", " \t", "\r", "\u{feff}", "9".repeat(input_bytes))
-  with_tool(() => {
-    expect run_command("-n 1 -r 1", input: "0,7,0,0,0,0,0\n{tail}") == CommandResult {
-      exit_code: 1,
-      stdout: "0,7.000,7.000,invalid\n",
-      stderr: "gravfilter: rejected line 2: it has no newline at its end\n"
-        + "gravfilter: records=1 gaps=0 invalid=1 rejected=1\n",
-    }
-  })
-}
-
-test "a comment doesn't swallow a sample that follows a carriage return" with scenarios {
-  input = "# head\r0,1,0,0,0,0,0\n1000,2,0,0,0,0,0\n2000,3,0,0,0,0,0\n"
-  with_tool(() => {
-    expect run_command("-n 1 -r 1", input: input) == CommandResult {
-      exit_code: 1,
-      stdout: "1000,2.000,2.000,invalid\n2000,3.000,3.000,valid\n",
-      stderr: "gravfilter: rejected line 1: it's a comment with text after a carriage return\n"
-        + "gravfilter: records=2 gaps=0 invalid=1 rejected=1\n",
-    }
-  })
-}
-
-test "a file whose lines end in CR alone is one line, and is reported" with scenarios {
-  with_tool(() => {
-    write_file("line.csv", "# head\r0,1,0,0,0,0,0\r1000,2,0,0,0,0,0\r")
-    expect run_command("-n 1 -r 1 line.csv") == CommandResult {
-      exit_code: 1,
-      stderr: "gravfilter: rejected line 1: it has no newline at its end\n"
-        + "gravfilter: records=0 gaps=0 invalid=0 rejected=1\n",
-    }
-  })
-}
-
-test "carriage returns that hide nothing are white space" with scenarios {
-  input = "# head\r\r\n\r# note\r \n\r\n0,1,0,0,0,0,0\r\r\n1000,2,0,0,0,0,0\n"
-  with_tool(() => {
-    expect run_command("-n 1 -r 1", input: input) == CommandResult {
-      stdout: "0,1.000,1.000,invalid\n1000,2.000,2.000,valid\n",
-      stderr: "gravfilter: records=2 gaps=0 invalid=1 rejected=0\n",
-    }
   })
 }
 
@@ -914,23 +823,6 @@ test "a half in the fourth place rounds away from zero, and zero has no sign" wi
   })
 }
 
-test "any line may begin with a byte-order mark, since files can be joined" with scenarios {
-  input = """
-    \u{feff}0,100,0,0,0,0,0
-    \u{feff}# second file
-    \u{feff}1000,102,0,0,0,0,0
-    2000,104,0,0,0,0,0
-
-    """
-  with_tool(() => {
-    expect run_command("-n 2 -r 1 -", input: input) == CommandResult {
-      stdout: "0,100.000,100.000,invalid\n1000,102.000,101.000,invalid\n"
-        + "2000,104.000,103.000,valid\n",
-      stderr: "gravfilter: records=3 gaps=0 invalid=2 rejected=0\n",
-    }
-  })
-}
-
 test "a filter of one sample at 3 Hz tolerates 334 ms, and no more" with scenarios {
   input = """
     0,5,0,0,0,0,0
@@ -951,48 +843,6 @@ test "a filter of one sample at 3 Hz tolerates 334 ms, and no more" with scenari
 
         """,
       stderr: "gravfilter: records=5 gaps=1 invalid=2 rejected=0\n",
-    }
-  })
-}
-
-test "the ends of each range are accepted, and a report names the field at fault" with scenarios {
-  input = """
-    0,10000000,360,0,90,100,100
-    1000,-10000000,0,0,-90,-100,-100
-    2000.5,1,0,0,0,0,0
-    2000,10000000.1,0,0,0,0,0
-    2000,1,360.1,0,0,0,0
-    2000,1,0,1000.1,0,0,0
-    2000,1,0,0,-90.1,0,0
-    2000,1,0,0,0,100.1,0
-    2000,1,0,0,0,0,-100.1
-    2000,1,0,0,0,0
-    2000,1,0,0,0,0,0,0
-    2000,0,0,1000,90,0,0
-
-    """
-  with_tool(() => {
-    expect run_command("-n 1 -r 1 --cross-coupling 0", input: input) == CommandResult {
-      exit_code: 1,
-      stdout: """
-        0,10000000.000,10000000.000,invalid
-        1000,-10000000.000,-10000000.000,valid
-        2000,4154.027,4154.027,valid
-
-        """,
-      stderr: """
-        gravfilter: rejected line 3: the timestamp isn't a whole number of milliseconds
-        gravfilter: rejected line 4: the reading isn't a number from -10000000 to 10000000
-        gravfilter: rejected line 5: the heading isn't a number from 0 to 360
-        gravfilter: rejected line 6: the speed isn't a number from 0 to 1000
-        gravfilter: rejected line 7: the latitude isn't a number from -90 to 90
-        gravfilter: rejected line 8: the horizontal acceleration isn't a number from -100 to 100
-        gravfilter: rejected line 9: the vertical acceleration isn't a number from -100 to 100
-        gravfilter: rejected line 10: it has fewer than 7 fields
-        gravfilter: rejected line 11: it has more than 7 fields
-        gravfilter: records=3 gaps=0 invalid=1 rejected=9
-
-        """,
     }
   })
 }
@@ -1062,144 +912,11 @@ test "a wrong setting or a missing file stops it before it starts" with scenario
   })
 }
 
-test "a live sample is written at once, and lost output ends the run" with scenarios {
-  with_tool(() => {
-    process = start_command("-n 2 -r 1")
-    process.type_text("0,100,0,0,0,0,0\n1000,2")
-    expect becomes_true(1s, () => process.stdout() == "0,100.000,100.000,invalid\n")
-    process.close_output()
-    process.type_text("00,0,0,0,0,0\n")
-    expect process.wait_for_exit(1s) == 3
-    expect process.stderr().contains("output was lost")
-  })
-}
-
-test "a signal ends a live run with its summary, and half a line isn't a sample" with scenarios {
-  (signal, exit_code) = each((SignalKind.int, 130), (SignalKind.term, 143), (SignalKind.hup, 129))
-  with_tool(() => {
-    process = start_command("-n 2 -r 1")
-    process.type_text("0,100,0,0,0,0,0\n1000,100,0,0,0,0,1")
-    expect becomes_true(1s, () => process.stdout() != "")
-    process.signal(signal)
-    expect process.wait_for_exit(1s) == exit_code
-    expect process.stdout() == "0,100.000,100.000,invalid\n"
-    expect process.stderr()
-      == "gravfilter: rejected line 2: reading stopped before its end\n"
-        + "gravfilter: records=1 gaps=0 invalid=1 rejected=1\n"
-  })
-}
-
-test "the summary counts the records that couldn't be written" with scenarios {
-  with_tool(() => {
-    process = start_command("-n 2 -r 1")
-    process.type_text("0,100,0,0,0,0,0\n")
-    expect becomes_true(1s, () => process.stdout() != "")
-    process.close_output()
-    process.type_text("1000,1,0,0,0,0,0\n2000,1,0,0,0,0,0\nnoise\n9000,1,0,0,0,0,0\n")
-    expect process.wait_for_exit(1s) == 3
-    expect process.stdout() == "0,100.000,100.000,invalid\n"
-    expect process.stderr().lines() == [
-      "gravfilter: rejected line 4: the timestamp isn't a whole number of milliseconds",
-      `gravfilter: output was lost: "standard output": it's closed`,
-      "gravfilter: records=4 gaps=1 invalid=3 rejected=1",
-    ]
-  })
-}
-
 // Runs the loop without main, so that a test can put faults in its ports.
-fn run_on(path: Path?) -> (u8, Counts) {
+pub fn run_on(path: Path?) -> (u8, Counts) {
   var input = Input.open(path)
   var pipeline = Pipeline(Settings { length: 2, rate: 1, max_gap_ms: 2000, gain: 1.0 })
   (run(edit input, edit pipeline), pipeline.counts)
-}
-
-test "the records are still written when standard error can't be"
-    with Stdin = FakeStdin.new("noise\n"),
-      Stdout, Console = FakeStdout.new(),
-      Stderr = FakeStderr { fails: true } {
-  Stdin.after(1s, "0,100,0,0,0,0,0\nnoise\n")
-  Stdin.after(2s, survey_line)
-  expect run_on(none) == (1, Counts { records: 3, invalid: 2, rejected: 3 })
-  expect Stdout.out == filtered_line.bytes
-  expect Stderr.write.calls.size == 3
-}
-
-// Gives its bytes in pieces, and then fails.
-shared type FailingStdin { input: List<u8>, piece: Int }
-
-FailingStdin is Stdin {
-  fn read_into(edit self, edit into: [u8]) -> Stdin.read_into {
-    count = min(min(@piece, into.size), @input.size)
-    if count == 0 { return :failed(:other) }
-    into[..count].copy_from(@input[..count])
-    @input.remove_range(0, count)
-    :ok(count)
-  }
-
-  fn read(self, _max_bytes: Int) -> Stdin.read { :failed(:other) }
-  fn open_file(self) -> Stdin.open_file { :stream }
-  fn stat_file(self) -> Stdin.stat_file { :stream }
-}
-
-test "a read error at any byte keeps the whole lines, and rejects the line that it cut"
-    with Stdin = FailingStdin { input: [], piece: each(1, 7, 100) },
-      Stdout, Console = FakeStdout.new(),
-      Stderr = FakeStderr.new(),
-      Log = FakeLog.new() {
-  arrived = survey_line[..each(0..=survey_line.size)]
-  Stdin.input = copy arrived.bytes
-  whole = arrived.count("\n")
-  is_cut = arrived != "" and not arrived.ends_with("\n")
-  expect run_on(none)
-    == (2, Counts { records: whole, invalid: min(whole, 2), rejected: if is_cut { 1 } else { 0 } })
-  expect Stdout.out.utf8_lossy() == filtered_line.lines()[..whole].map(line => "{line}\n").join("")
-  report = "gravfilter: rejected line {whole + 1}: reading stopped before its end\n"
-  expect Stderr.bytes.utf8_lossy() == if is_cut { report } else { "" }
-  expect Log.lines.size == 1 and Log.lines[0].contains("standard input")
-}
-
-test "input that ends at any byte gives what its whole lines give, and one report for the rest"
-    with scenarios {
-  // Each line has the record that it should give.
-  lines = [
-    ("# head\n", ""),
-    ("0,7,0,0,0,2,1.5\r\n", "0,4.000,4.000,invalid\n"),
-    (" \n", ""),
-    ("1000,9,0,0,0,1,-2\n", "1000,11.000,11.000,valid\n"),
-  ]
-
-  stream = lines.map(line => line.0).join("")
-  arrived = stream[..each(0..=stream.size)]
-  whole = arrived.count("\n")
-  records = lines[..whole].map(line => line.1).join("")
-  rejected = if arrived == "" or arrived.ends_with("\n") { 0 } else { 1 }
-  report = "gravfilter: rejected line {whole + 1}: it has no newline at its end\n"
-  counts = "records={records.count("\n")} gaps=0 invalid={records.count("invalid")}"
-  expected = CommandResult {
-    exit_code: rejected,
-    stdout: records,
-    stderr: "{report.repeat(rejected)}gravfilter: {counts} rejected={rejected}\n",
-  }
-
-  with_tool(() => {
-    write_file("line.csv", arrived)
-    expect run_command("-n 1 -r 1 line.csv") == expected
-    expect run_command("-n 1 -r 1", input: arrived) == expected
-  })
-}
-
-test "a read that fails or times out is never taken for the end of a file"
-    with Fs, Disk, FileInfo, FileControl = FakeDisk.new(), Log = FakeLog.new() {
-  Fs.files["line.csv"] = copy survey_line.bytes
-  Disk.read_at_yielding.answer_next(each(:failed(:other), :timed_out, :malformed))
-  expect run_on("line.csv") == (2, Counts {})
-  expect Log.lines.size == 1 and Log.lines[0].contains("line.csv")
-}
-
-test "a read that fails or times out is never taken for the end of standard input"
-    with Log = FakeLog.new() {
-  Stdin.read_into.answer_next(each(:failed(:other), :timed_out, :malformed))
-  expect run_on(none) == (2, Counts {})
 }
 
 type Window = Int where 1 <= it <= 4
