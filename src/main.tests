@@ -2,6 +2,7 @@
 import server/scenarios { CommandResult, becomes_true, run_command, start_command }
 import ./lowpass { LowPass }
 import ./pipeline { Settings }
+import ./tests/helpers { Filler }
 
 pub const survey_line = "0,100,0,0,0,0,0\n1000,200,0,0,0,2,3\n2000,300,90,10,60,0,0\n"
 pub const filtered_line = """
@@ -983,7 +984,6 @@ table Meter | rate: Str | half: Int | period: Int | twice: Int {
 }
 
 type Pace = half | over_half | period | under_twice | twice | gap
-type Filler = nothing | comment | garbage | earlier
 type StretchSize = Int where 1 <= it <= 12
 
 // Samples at one pace, with a line that isn't accepted after each.
@@ -1015,14 +1015,8 @@ test "the warning comes once, at the first ten steps in a row that are too short
         warnings.push("gravfilter: line {lines.size}: the timestamps don't match --rate")
       }
 
-      match stretch.filler {
-        :nothing => {}
-        :comment => lines.push("# note")
-        :garbage => lines.push("{time + meter.period},?")
-        :earlier => lines.push("{time - meter.period},5,0,0,0,0,0")
-      }
-
-      if stretch.filler is :garbage | :earlier { rejected += 1 }
+      if stretch.filler.line(time, meter.period) is some(filler) { lines.push(filler) }
+      if stretch.filler.is_rejected { rejected += 1 }
     }
   }
 
@@ -1100,14 +1094,8 @@ test "a bridged run matches a plain model" (
 
     microgal = (filtered + 500) / 1000
     records.add("{time},{reading}.000,{microgal / 1000}.{(microgal % 1000).zero_pad(3)},{flag}\n")
-    match arrival.filler {
-      :nothing => {}
-      :comment => lines.push("# note")
-      :garbage => lines.push("{time + 100},?")
-      :earlier => lines.push("{time - 100},5,0,0,0,0,0")
-    }
-
-    if arrival.filler is :garbage | :earlier { rejected += 1 }
+    if arrival.filler.line(time, 100) is some(filler) { lines.push(filler) }
+    if arrival.filler.is_rejected { rejected += 1 }
   }
 
   with_tool(() => {

@@ -2,29 +2,8 @@ import math { tau }
 import ./carry { NavigationField }
 import ./parse { BadLine }
 import ./sample { max_gravity }
+import ./tests/helpers { Run, run, survey, swell, two_samples }
 import ./timeline { Lapse, LapseKind }
-
-type Run { records: Text = "", reports: Text = "", counts: Counts = Counts {} }
-
-// The input has to fit in one read.
-fn run(settings: Settings, input: Str) -> Run {
-  var pipeline = Pipeline(settings), lines = Lines(input.size + 1), outcome = Run {}
-  _ = lines.refill((edit space) => {
-    space[..input.size].copy_from(input.bytes)
-    input.size
-  })
-
-  loop {
-    is_drained = pipeline.drain(edit lines)
-    outcome.records.add(pipeline.records.pending().utf8_lossy())
-    outcome.reports.add(pipeline.reports.pending().utf8_lossy())
-    pipeline.clear_records()
-    pipeline.clear_reports()
-    if is_drained { return Run { ..outcome, counts: pipeline.counts } }
-  }
-}
-
-const two_samples = Settings { length: 2, rate: 100, max_gap_ms: 20, gain: 40.0 }
 
 test "a stream with a comment, two rejections and a gap" {
   input = """
@@ -181,24 +160,20 @@ test "samples that come on time give the same records with --bridge" (
 test "filling one lost sample in 1,000 keeps the swell out of the valid records" {
   var input = ""
   for at in 0..6000 {
-    swell = 100_000.0 * (tau * F64(at) / 83.0).sin()
-    if at % 1000 != 999 { input.add("{100 * at},{swell.to_fixed(3)},0,0,0,0,0\n") }
+    if at % 1000 != 999 { input.add("{100 * at},{swell(100_000.0, at)},0,0,0,0,0\n") }
   }
 
-  settings = Settings { length: 2400, rate: 10, max_gap_ms: 240_000, gain: 1.0 }
-  expect worst_valid_value(run(settings, input)) > 50.0
-  expect worst_valid_value(run(Settings { ..settings, bridge: 1 }, input)) < 1.0
+  expect worst_valid_value(run(survey, input)) > 50.0
+  expect worst_valid_value(run(Settings { ..survey, bridge: 1 }, input)) < 1.0
 }
 
 test "a clock that's set back spoils one filter length of valid records, and no more" {
   var input = ""
   for at in 0..6000 {
-    swell = 20_000.0 * (tau * F64(at) / 83.0).sin()
-    input.add("{100 * at - if at < 3000 { 0 } else { 1000 }},{swell.to_fixed(3)},0,0,0,0,0\n")
+    input.add("{100 * at - if at < 3000 { 0 } else { 1000 }},{swell(20_000.0, at)},0,0,0,0,0\n")
   }
 
-  outcome =
-    run(Settings { length: 2400, rate: 10, max_gap_ms: 240_000, gain: 1.0, bridge: 2 }, input)
+  outcome = run(Settings { ..survey, bridge: 2 }, input)
   expect outcome.counts == Counts { records: 5990, invalid: 2400, rejected: 10 }
   expect worst_valid_value(outcome) > 50.0
   records = outcome.records.lines()
@@ -286,20 +261,13 @@ test "samples that lack a fix count toward the warning about --rate" {
 test "losing the navigation for 5 s on a steady course changes no record" {
   var steady = "", logged = ""
   for at in 0..6000 {
-    swell = (100_000.0 * (tau * F64(at) / 83.0).sin()).to_fixed(3)
-    steady.add("{100 * at},{swell},270,10,60,0.5,0.2\n")
+    reading = swell(100_000.0, at)
+    steady.add("{100 * at},{reading},270,10,60,0.5,0.2\n")
     navigation = if 3000 <= at < 3050 { ",," } else { "270,10,60" }
-    logged.add("{100 * at},{swell},{navigation},0.5,0.2\n")
+    logged.add("{100 * at},{reading},{navigation},0.5,0.2\n")
   }
 
-  settings = Settings {
-    length: 2400,
-    rate: 10,
-    max_gap_ms: 240_000,
-    gain: 1.0,
-    bridge: each(none, 2),
-  }
-
+  settings = Settings { ..survey, bridge: each(none, 2) }
   expect run(settings, logged) == run(settings, steady)
 }
 
@@ -307,14 +275,13 @@ test "losing the latitude for 5 s while yawing about north or south changes no r
   course = each(360.0, 180.0)
   var whole = "", logged = ""
   for at in 0..3000 {
-    swell = (20_000.0 * (tau * F64(at) / 83.0).sin()).to_fixed(3)
+    reading = swell(20_000.0, at)
     yawed = course + 2.0 * (tau * F64(at) / 110.0).sin()
     heading = (if yawed > 360.0 { yawed - 360.0 } else { yawed }).to_fixed(2)
     latitude = if 2500 <= at < 2550 { "" } else { "30" }
-    whole.add("{100 * at},{swell},{heading},10,30,0,0\n")
-    logged.add("{100 * at},{swell},{heading},10,{latitude},0,0\n")
+    whole.add("{100 * at},{reading},{heading},10,30,0,0\n")
+    logged.add("{100 * at},{reading},{heading},10,{latitude},0,0\n")
   }
 
-  settings = Settings { length: 2400, rate: 10, max_gap_ms: 240_000, gain: 1.0 }
-  expect run(settings, logged) == run(settings, whole)
+  expect run(survey, logged) == run(survey, whole)
 }
