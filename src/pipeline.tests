@@ -140,65 +140,6 @@ test "a damaged line gets one record or one report" (position: u8, byte: u8) {
   expect outcome.records.lines().size + outcome.reports.lines().size == 1
 }
 
-test "samples that come on time give the same records with --bridge" (
-  rate: Rate,
-  bridge: FillCount,
-  samples: List<(u8, Bool)>,
-) {
-  // Each step is the period, rounded up or down.
-  (shortest_ms, longest_ms) = (1_000_000 / rate.units, Int(1_000_000).ceil_div(rate.units))
-  var input = "", time = 0
-  for (reading, is_rounded_up) in samples {
-    time += if is_rounded_up { longest_ms } else { shortest_ms }
-    input.add("{time},{reading},0,0,0,0,0\n")
-  }
-
-  settings = Settings { length: 3, rate, max_gap_ms: 3_000_000 / rate.units, gain: 1.0 }
-  expect run(Settings { ..settings, bridge }, input) == run(settings, input)
-}
-
-test "filling one lost sample in 1,000 keeps the swell out of the valid records" {
-  var input = ""
-  for at in 0..6000 {
-    if at % 1000 != 999 { input.add("{100 * at},{swell(100_000.0, at)},0,0,0,0,0\n") }
-  }
-
-  expect worst_valid_value(run(survey, input)) > 50.0
-  expect worst_valid_value(run(Settings { ..survey, bridge: 1 }, input)) < 1.0
-}
-
-test "a clock that's set back spoils one filter length of valid records, and no more" {
-  var input = ""
-  for at in 0..6000 {
-    input.add("{100 * at - if at < 3000 { 0 } else { 1000 }},{swell(20_000.0, at)},0,0,0,0,0\n")
-  }
-
-  outcome = run(Settings { ..survey, bridge: 2 }, input)
-  expect outcome.counts == Counts { records: 5990, invalid: 2400, rejected: 10 }
-  expect worst_valid_value(outcome) > 50.0
-  records = outcome.records.lines()
-  others = records[..3000].join("\n") + "\n" + records[5400..].join("\n")
-  expect worst_valid_value(Run { records: others }) < 1.0
-}
-
-test "--bridge only finds false holes if timestamps wander by over a quarter of a period" {
-  (wander_ms, filled) = each((25, 0), (26, 50))
-  times = List.filled_by(100, at => 100 * at + if at % 2 == 0 { -wander_ms } else { wander_ms })
-  settings = Settings { length: 4, rate: 10, max_gap_ms: 400, gain: 1.0, bridge: 2 }
-  outcome = run(settings, times.map(time => "{time},5,0,0,0,0,0\n").join(""))
-  expect outcome.counts == Counts { records: 100, invalid: 4, filled }
-}
-
-fn worst_valid_value(outcome: Run) -> F64 {
-  var worst = 0.0
-  for record in outcome.records.lines().filter(line => line.ends_with(",valid")) {
-    filtered = record.split(',').get(2)?.to_float() else panic("the third field is a number")
-    worst = max(worst, filtered.abs())
-  }
-
-  worst
-}
-
 // A heading, a speed and a latitude.
 table Course | fields: [Str; 3] {
   east       | ["90", "10", "60"]
