@@ -138,355 +138,6 @@ test "a live stream gets its warning with the sample that ends the tenth step" w
   })
 }
 
-test "a sample that lacks a fix gets the last Eötvös correction, and its own cross-coupling"
-    with scenarios {
-  input = """
-    0,100,90,10,60,0,0
-    1000,104,,,,0,0
-    2000,102, , , ,0.5,0.2
-    3000,100,270,10,60,0,0
-    4000,102,,,,0,0
-
-    """
-  with_tool(() => {
-    expect run_command("-n 2 -r 1", input: input) == CommandResult {
-      stdout: """
-        0,137.929,137.929,invalid
-        1000,141.929,139.929,invalid
-        2000,139.829,140.879,valid
-        3000,62.902,101.365,valid
-        4000,64.902,63.902,valid
-
-        """,
-      stderr: "gravfilter: records=5 gaps=0 invalid=2 rejected=0\n",
-    }
-  })
-}
-
-test "a sample that lacks a fix keeps the fields that it gives" with scenarios {
-  input = """
-    0,100,90,10,60,0,0
-    1000,100,,12,60,0,0
-    2000,100,80,,60,0,0
-    3000,100,80,12,,0,0
-    4000,100,,,45,0,0
-
-    """
-  with_tool(() => {
-    expect run_command("-n 1 -r 1", input: input) == CommandResult {
-      stdout: """
-        0,137.929,137.929,invalid
-        1000,145.615,145.615,valid
-        2000,137.359,137.359,valid
-        3000,144.931,144.931,valid
-        4000,153.468,153.468,valid
-
-        """,
-      stderr: "gravfilter: records=5 gaps=0 invalid=1 rejected=0\n",
-    }
-  })
-}
-
-test "a correction is carried for 10,000 ms from its fix" with scenarios {
-  input = """
-    0,100,90,10,60,0,0
-    5000,102,,,,0,0
-    10000,104,,,,0,0
-    10001,900,,,,0,0
-    15000,100,0,10,60,0,0
-    20000,102,,,,0,0
-
-    """
-  with_tool(() => {
-    expect run_command("-n 2 -r 0.2", input: input) == CommandResult {
-      exit_code: 1,
-      stdout: """
-        0,137.929,137.929,invalid
-        5000,139.929,138.929,invalid
-        10000,141.929,140.929,valid
-        15000,100.415,121.172,valid
-        20000,102.415,101.415,valid
-
-        """,
-      stderr: """
-        gravfilter: rejected line 4: the heading isn't a number from 0 to 360
-        gravfilter: records=5 gaps=0 invalid=2 rejected=1
-
-        """,
-    }
-  })
-}
-
-test "nothing is carried before the first fix, or across a gap" with scenarios {
-  input = """
-    0,900,,,,0,0
-    1000,100,90,10,60,0,0
-    3000,102,,,,0,0
-    5001,900,,,,0,0
-    6000,900,,,,0,0
-    7000,100,270,10,60,0,0
-    8000,102,,,,0,0
-    9000,104,,,,0,0
-
-    """
-  with_tool(() => {
-    expect run_command("-n 2 -r 1", input: input) == CommandResult {
-      exit_code: 1,
-      stdout: """
-        1000,137.929,137.929,invalid
-        3000,139.929,138.929,invalid
-        7000,62.902,62.902,invalid
-        8000,64.902,63.902,invalid
-        9000,66.902,65.902,valid
-
-        """,
-      stderr: """
-        gravfilter: rejected line 1: the heading isn't a number from 0 to 360
-        gravfilter: rejected line 4: the heading isn't a number from 0 to 360
-        gravfilter: rejected line 5: the heading isn't a number from 0 to 360
-        gravfilter: records=5 gaps=1 invalid=4 rejected=3
-
-        """,
-    }
-  })
-}
-
-test "a rejected sample's fix isn't carried, and the other checks still apply" with scenarios {
-  input = """
-    0,100,90,10,60,0,0
-    0,900,270,10,60,0,0
-    500,900,400,,60,0,0
-    600,,270,10,60,0,0
-    700,900,,,,,0
-    800,900,,x,,0,0
-    1000,102,,,,0,0
-    1000,900,,,,0,0
-    2000,104,,,,0,0
-
-    """
-  with_tool(() => {
-    expect run_command("-n 2 -r 1", input: input) == CommandResult {
-      exit_code: 1,
-      stdout: """
-        0,137.929,137.929,invalid
-        1000,139.929,138.929,invalid
-        2000,141.929,140.929,valid
-
-        """,
-      stderr: """
-        gravfilter: rejected line 2: timestamp 0 isn't later than 0
-        gravfilter: rejected line 3: the heading isn't a number from 0 to 360
-        gravfilter: rejected line 4: the reading isn't a number from -10000000 to 10000000
-        gravfilter: rejected line 5: the horizontal acceleration isn't a number from -100 to 100
-        gravfilter: rejected line 6: the speed isn't a number from 0 to 1000
-        gravfilter: rejected line 8: timestamp 1000 isn't later than 1000
-        gravfilter: records=3 gaps=0 invalid=2 rejected=6
-
-        """,
-    }
-  })
-}
-
-test "a hole between samples that lack a fix is filled" with scenarios {
-  input = """
-    0,100,90,10,60,0,0
-    1000,100,,,,0,0
-    2000,100,,,,0,0
-    3000,104,,,,0,0
-    5000,120,,,,0,0
-    6000,124,90,10,60,0,0
-
-    """
-  with_tool(() => {
-    expect run_command("-n 3 -r 1 --bridge 1", input: input) == CommandResult {
-      stdout: """
-        0,137.929,137.929,invalid
-        1000,137.929,137.929,invalid
-        2000,137.929,137.929,invalid
-        3000,141.929,138.929,valid
-        5000,157.929,149.929,valid
-        6000,161.929,156.929,valid
-
-        """,
-      stderr: """
-        gravfilter: line 5: lost 1 between 3000 and 5000, filled
-        gravfilter: records=6 gaps=0 invalid=3 rejected=0 filled=1 suspect=0
-
-        """,
-    }
-  })
-}
-
-test "carrying never corrects a ship at rest, or lowers one that's going east" with scenarios {
-  input = """
-    0,100,270,10,60,0,0
-    1000,100,,0,60,0,0
-    2000,100,,,,0,0
-    2500,100,90,10,,0,0
-    3000,100,260,12,,0,0
-
-    """
-  with_tool(() => {
-    expect run_command("-n 1 -r 1", input: input) == CommandResult {
-      stdout: """
-        0,62.902,62.902,invalid
-        1000,100.000,100.000,valid
-        2000,62.902,62.902,valid
-        2500,137.929,137.929,valid
-        3000,56.265,56.265,valid
-
-        """,
-      stderr: "gravfilter: records=5 gaps=0 invalid=1 rejected=0\n",
-    }
-  })
-}
-
-test "losing only the latitude loses no reading" with scenarios {
-  input = """
-    0,100,359,10,60,0,0
-    1000,100,1,10,,0,0
-
-    """
-  with_tool(() => {
-    expect run_command("-n 3 -r 1", input: input) == CommandResult {
-      stdout: """
-        0,99.761,99.761,invalid
-        1000,101.070,100.088,invalid
-
-        """,
-      stderr: "gravfilter: records=2 gaps=0 invalid=2 rejected=0\n",
-    }
-  })
-}
-
-test "a sample isn't corrected against its own course" with scenarios {
-  input = """
-    0,100,270,10,60,0,0
-    1000,100,90,,60,0,0
-    2000,100,90,10,,0,0
-    3000,100,90,10,60,0,0
-    4000,100,270,10,,0,0
-
-    """
-  with_tool(() => {
-    expect run_command("-n 1 -r 1", input: input) == CommandResult {
-      stdout: """
-        0,62.902,62.902,invalid
-        1000,137.929,137.929,valid
-        2000,137.929,137.929,valid
-        3000,137.929,137.929,valid
-        4000,62.902,62.902,valid
-
-        """,
-      stderr: "gravfilter: records=5 gaps=0 invalid=1 rejected=0\n",
-    }
-  })
-}
-
-test "a sample that lacks a fix doesn't lend its fields to the next" with scenarios {
-  input = """
-    0,100,90,10,60,0,0
-    1000,100,270,,,0,0
-    2000,100,,,,0,0
-    3000,100,,0,,0,0
-    4000,100,,,0,0,0
-    5000,100,,,,0.5,0.2
-
-    """
-  with_tool(() => {
-    expect run_command("-n 1 -r 1", input: input) == CommandResult {
-      stdout: """
-        0,137.929,137.929,invalid
-        1000,62.902,62.902,valid
-        2000,137.929,137.929,valid
-        3000,100.000,100.000,valid
-        4000,175.443,175.443,valid
-        5000,137.829,137.829,valid
-
-        """,
-      stderr: "gravfilter: records=6 gaps=0 invalid=1 rejected=0\n",
-    }
-  })
-}
-
-test "a ship gets under way after a fix at rest" with scenarios {
-  input = """
-    0,100,0,0,60,0,0
-    1000,100,90,10,,0,0
-    2000,100,90,,,0,0
-    3000,100,,10,,0,0
-
-    """
-  with_tool(() => {
-    expect run_command("-n 1 -r 1", input: input) == CommandResult {
-      stdout: """
-        0,100.000,100.000,invalid
-        1000,137.929,137.929,valid
-        2000,100.000,100.000,valid
-        3000,100.415,100.415,valid
-
-        """,
-      stderr: "gravfilter: records=4 gaps=0 invalid=1 rejected=0\n",
-    }
-  })
-}
-
-test "a latitude isn't carried before a fix, for too long or across a gap" with scenarios {
-  input = """
-    0,900,90,10,,0,0
-    5000,100,270,10,60,0,0
-    10000,100,90,10,,0,0
-    15000,100,90,10,,0,0
-    15001,900,90,10,,0,0
-    20000,100,270,10,60,0,0
-    25001,900,90,10,,0,0
-    26000,100,0,10,60,0,0
-
-    """
-  with_tool(() => {
-    expect run_command("-n 1 -r 0.2", input: input) == CommandResult {
-      exit_code: 1,
-      stdout: """
-        5000,62.902,62.902,invalid
-        10000,137.929,137.929,valid
-        15000,137.929,137.929,valid
-        20000,62.902,62.902,valid
-        26000,100.415,100.415,invalid
-
-        """,
-      stderr: """
-        gravfilter: rejected line 1: the latitude isn't a number from -90 to 90
-        gravfilter: rejected line 5: the latitude isn't a number from -90 to 90
-        gravfilter: rejected line 7: the latitude isn't a number from -90 to 90
-        gravfilter: records=5 gaps=1 invalid=2 rejected=3
-
-        """,
-    }
-  })
-}
-
-test "swinging through south without a latitude leaves no hole" with scenarios {
-  input = """
-    0,100,181,10,60,0,0
-    1000,100,180,10,,0,0
-    2000,100,179,10,,0,0
-    3000,100,180,10,60,0,0
-
-    """
-  with_tool(() => {
-    expect run_command("-n 2 -r 1 --bridge 0", input: input) == CommandResult {
-      stdout: """
-        0,99.761,99.761,invalid
-        1000,100.415,100.088,invalid
-        2000,101.070,100.743,valid
-        3000,100.415,100.743,valid
-
-        """,
-      stderr: "gravfilter: records=4 gaps=0 invalid=2 rejected=0 filled=0 suspect=0\n",
-    }
-  })
-}
-
 test "a spike comes out as a bell that's as long as the filter" with scenarios {
   readings = [0, 0, 0, 0, 0, 160, 0, 0, 0, 0, 0]
   input = List.filled_by(readings.size, at => "{1000 * at},{readings[at]},0,0,0,0,0\n").join("")

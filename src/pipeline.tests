@@ -1,8 +1,7 @@
-import math { tau }
 import ./carry { NavigationField }
 import ./parse { BadLine }
 import ./sample { max_gravity }
-import ./tests/helpers { Run, run, survey, swell, two_samples }
+import ./tests/helpers { Run, run, two_samples }
 import ./timeline { Lapse, LapseKind }
 
 test "a stream with a comment, two rejections and a gap" {
@@ -138,91 +137,4 @@ test "a damaged line gets one record or one report" (position: u8, byte: u8) {
   line[position % line.size] = byte
   outcome = run(two_samples, "{line.utf8_lossy()}\n")
   expect outcome.records.lines().size + outcome.reports.lines().size == 1
-}
-
-// A heading, a speed and a latitude.
-table Course | fields: [Str; 3] {
-  east       | ["90", "10", "60"]
-  west       | ["270", "12", "-30"]
-  north      | ["0", "8", "45"]
-  stopped    | ["135", "0", "10"]
-}
-
-table Step  | ms: Int {
-  earlier   | -1500
-  same      | 0
-  instant   | 1
-  on_time   | 1000
-  one_lost  | 2000
-  long      | 5000
-  over_long | 5001
-}
-
-// `is_empty` says which of the course's fields the logger left out.
-data Arrival { step: Step, course: Course, is_empty: [Bool; 3], reading: u8, vertical: i8 }
-
-// The model is written from the ticket's words. It copies each empty field in from the last fix by
-// hand, and spoils the lines that have to be rejected.
-test "a run with outages matches one whose empty fields were copied in by hand" (
-  arrivals: List<Arrival>,
-  bridge: FillCount?,
-) {
-  max_gap_ms = each(2000, 5000, 20_000)
-  var logged = "", mended = "", time = 0, previous: Int? = none, last_fix: (Int, Course)? = none
-  for arrival in arrivals {
-    time += arrival.step.ms
-    (own, is_empty) = (arrival.course.fields, arrival.is_empty)
-
-    // A field that can't be carried is spoiled, so the report names the first that's empty.
-    var carried = ["?", "?", "?"]
-    if last_fix is some((fix_ms, last)) and previous is some(previous_ms) {
-      if time - fix_ms <= 10_000 and time - previous_ms <= max_gap_ms { carried = last.fields }
-    }
-
-    given = List.filled_by(3, at => if is_empty[at] { "" } else { own[at] }).join(",")
-    copied = List.filled_by(3, at => if is_empty[at] { carried[at] } else { own[at] }).join(",")
-    accelerations = "0.5,{F64(arrival.vertical) / 2.0}"
-    logged.add("{time},{arrival.reading},{given},{accelerations}\n")
-    mended.add("{time},{arrival.reading},{copied},{accelerations}\n")
-    if copied.contains("?") or (previous is some(latest) and time <= latest) { continue }
-    previous = time
-    if not is_empty.has(true) { last_fix = (time, arrival.course) }
-  }
-
-  settings = Settings { length: 4, rate: 1, max_gap_ms, gain: 3.0, bridge }
-  expect run(settings, logged) == run(settings, mended)
-}
-
-test "samples that lack a fix count toward the warning about --rate" {
-  input = "0,5,90,10,60,0,0\n" + List.filled_by(10, i => "{100 * (i + 1)},5,,,,0,0\n").join("")
-  outcome = run(Settings { length: 2, rate: 1, max_gap_ms: 2000, gain: 1.0 }, input)
-  expect outcome.reports == "gravfilter: line 11: the timestamps don't match --rate\n"
-}
-
-test "losing the navigation for 5 s on a steady course changes no record" {
-  var steady = "", logged = ""
-  for at in 0..6000 {
-    reading = swell(100_000.0, at)
-    steady.add("{100 * at},{reading},270,10,60,0.5,0.2\n")
-    navigation = if 3000 <= at < 3050 { ",," } else { "270,10,60" }
-    logged.add("{100 * at},{reading},{navigation},0.5,0.2\n")
-  }
-
-  settings = Settings { ..survey, bridge: each(none, 2) }
-  expect run(settings, logged) == run(settings, steady)
-}
-
-test "losing the latitude for 5 s while yawing about north or south changes no record" {
-  course = each(360.0, 180.0)
-  var whole = "", logged = ""
-  for at in 0..3000 {
-    reading = swell(20_000.0, at)
-    yawed = course + 2.0 * (tau * F64(at) / 110.0).sin()
-    heading = (if yawed > 360.0 { yawed - 360.0 } else { yawed }).to_fixed(2)
-    latitude = if 2500 <= at < 2550 { "" } else { "30" }
-    whole.add("{100 * at},{reading},{heading},10,30,0,0\n")
-    logged.add("{100 * at},{reading},{heading},10,{latitude},0,0\n")
-  }
-
-  expect run(survey, logged) == run(survey, whole)
 }

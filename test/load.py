@@ -79,7 +79,7 @@ def the_longest_filter_bridges_the_longest_holes_between_the_largest_values():
     assert run.stdout.endswith(f"\n{times[-1]},-20000000.000,0.000,invalid\n"), run.stdout[-99:]
 
 
-def the_longest_filter_takes_the_largest_correction_carried_for_the_longest_time():
+def the_longest_filter_takes_the_fastest_course_carried_for_the_longest_time():
     times = range(-(2**63), -(2**63) + 100 * 10_001)
     options = ["-n", "1000000", "-r", "1000", "--cross-coupling", "1000"]
     runs = []
@@ -104,4 +104,4 @@ a_stalled_disk_costs_no_memory_and_no_samples()
 a_signal_during_a_stall_loses_no_accepted_sample()
 the_longest_filter_takes_the_largest_values()
 the_longest_filter_bridges_the_longest_holes_between_the_largest_values()
-the_longest_filter_takes_the_largest_correction_carried_for_the_longest_time()
+the_longest_filter_takes_the_fastest_course_carried_for_the_longest_time()
