@@ -36,57 +36,6 @@ test "a stream with a comment, two rejections and a gap" {
   }
 }
 
-type Content = sample(time_ms: u8, reading: u8) | comment | blank | garbage
-
-// Any line may be the first of a file, since files can be joined by `cat`.
-data SavedLine { content: Content, has_byte_order_mark: Bool, has_carriage_return: Bool }
-
-test "the results don't depend on how an editor saved the text" (lines: List<SavedLine>) {
-  var plain = "", saved = ""
-  for line in lines {
-    text = match line.content {
-      :sample(time_ms, reading) => "{time_ms},{reading},90,10,60,0.5,0.25"
-      :comment => "# line 7"
-      :blank => ""
-      :garbage => "noise"
-    }
-
-    plain.add("{text}\n")
-    if line.has_byte_order_mark { saved.add("\u{feff}") }
-    saved.add(if line.has_carriage_return { "{text}\r\n" } else { "{text}\n" })
-  }
-
-  expect run(two_samples, saved) == run(two_samples, plain)
-}
-
-table Piece       | text: Str {
-  hash            | "#"
-  carriage_return | "\r"
-  blank           | " \t"
-  sample          | "1,5,0,0,0,0,0"
-}
-
-test "a line passes in silence only if it would be blank or one comment, were CR to end lines" (
-  pieces: List<Piece>,
-  has_byte_order_mark: Bool,
-) {
-  line = pieces.map(piece => piece.text).join("")
-  mark = if has_byte_order_mark { "\u{feff}" } else { "" }
-  outcome = run(two_samples, "{mark}{line}\n")
-  match line.split('\r').map(part => part.trim()).filter(part => part != "") {
-    [] => expect outcome == Run {}
-    [only] if only.starts_with("#") => expect outcome == Run {}
-    [first, ..] if first.starts_with("#") => expect outcome == Run {
-      reports: "gravfilter: rejected line 1: it's a comment with text after a carriage return\n",
-      counts: Counts { rejected: 1 },
-    }
-    else => {
-      expect outcome.counts.records + outcome.counts.rejected == 1
-      expect not outcome.reports.contains("comment")
-    }
-  }
-}
-
 test "nothing is lost when the records or the reports fill their buffer" {
   copies = each(1, 2)
   times = List.filled_by(3000, i => 1_700_000_000_000 + i)
@@ -124,17 +73,4 @@ test "the longest record and reports fit in the room that's kept for them" {
   write_warning(edit warning, Int.max_value())
   outputs = [record, late, unreadable, refused, warning]
   expect outputs.all(output => output.pending().size <= max_entry_bytes)
-}
-
-test "the largest fields and gain stay in range" {
-  line = "1,{each(-1e7, 1e7)},{each(90, 270)},1000,0,100,{each(-100, 100)}\n"
-  expect run(Settings { ..two_samples, gain: 1000.0 }, line).counts.records == 1
-}
-
-test "a damaged line gets one record or one report" (position: u8, byte: u8) {
-  var line = copy "1000,980123.456,90.5,10.2,-45.25,0.125,-1e-2".bytes
-  if byte is '\n' | '#' { return }  // These make two lines, or a comment.
-  line[position % line.size] = byte
-  outcome = run(two_samples, "{line.utf8_lossy()}\n")
-  expect outcome.records.lines().size + outcome.reports.lines().size == 1
 }

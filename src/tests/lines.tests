@@ -1,6 +1,8 @@
 // How the input is cut into lines, and which of them are samples, skipped or rejected.
 import server/scenarios { CommandResult, run_command, write_file }
+import ../counts { Counts }
 import ../main { filtered_line, survey_line, with_tool }
+import ./helpers { Run, run, two_samples }
 
 const too_long_bytes = 65_536
 
@@ -180,4 +182,63 @@ test "carriage returns that hide nothing are white space" with scenarios {
       stderr: "gravfilter: records=2 gaps=0 invalid=1 rejected=0\n",
     }
   })
+}
+
+table Piece       | text: Str {
+  hash            | "#"
+  carriage_return | "\r"
+  blank           | " \t"
+  sample          | "1,5,0,0,0,0,0"
+}
+
+test "a line passes in silence only if it would be blank or one comment, were CR to end lines" (
+  pieces: List<Piece>,
+  has_byte_order_mark: Bool,
+) {
+  line = pieces.map(piece => piece.text).join("")
+  mark = if has_byte_order_mark { "\u{feff}" } else { "" }
+  outcome = run(two_samples, "{mark}{line}\n")
+  match line.split('\r').map(part => part.trim()).filter(part => part != "") {
+    [] => expect outcome == Run {}
+    [only] if only.starts_with("#") => expect outcome == Run {}
+    [first, ..] if first.starts_with("#") => expect outcome == Run {
+      reports: "gravfilter: rejected line 1: it's a comment with text after a carriage return\n",
+      counts: Counts { rejected: 1 },
+    }
+    else => {
+      expect outcome.counts.records + outcome.counts.rejected == 1
+      expect not outcome.reports.contains("comment")
+    }
+  }
+}
+
+type Content = sample(time_ms: u8, reading: u8) | comment | blank | garbage
+
+// Any line may be the first of a file, since files can be joined by `cat`.
+data SavedLine { content: Content, has_byte_order_mark: Bool, has_carriage_return: Bool }
+
+test "the results don't depend on how an editor saved the text" (lines: List<SavedLine>) {
+  var plain = "", saved = ""
+  for line in lines {
+    text = match line.content {
+      :sample(time_ms, reading) => "{time_ms},{reading},90,10,60,0.5,0.25"
+      :comment => "# line 7"
+      :blank => ""
+      :garbage => "noise"
+    }
+
+    plain.add("{text}\n")
+    if line.has_byte_order_mark { saved.add("\u{feff}") }
+    saved.add(if line.has_carriage_return { "{text}\r\n" } else { "{text}\n" })
+  }
+
+  expect run(two_samples, saved) == run(two_samples, plain)
+}
+
+test "a damaged line gets one record or one report" (position: u8, byte: u8) {
+  var line = copy "1000,980123.456,90.5,10.2,-45.25,0.125,-1e-2".bytes
+  if byte is '\n' | '#' { return }  // These make two lines, or a comment.
+  line[position % line.size] = byte
+  outcome = run(two_samples, "{line.utf8_lossy()}\n")
+  expect outcome.records.lines().size + outcome.reports.lines().size == 1
 }
