@@ -1,43 +1,36 @@
 // The arithmetic of a hole: how many samples it has lost, and which values stand in for them.
 import ./lowpass { LowPass }
-import ./rate_check { Rate }
+import ./period {
+  Rate, half_period_ticks, is_on_time, period_ticks, ticks_in_ms, ticks_in_periods, to_ticks,
+}
 import ./sample { Gravity }
 
 // A number of samples in a row that may be filled in.
 pub type FillCount = Int where 0 <= it <= 1000
 
-// Whether samples that come on time can be this far apart, since it's less than 1 ms from the
-// period. A rate's units are mHz.
-pub spec fn is_near_period(step_ms: Int, rate: Rate) -> Bool {
-  (step_ms * rate.units - 1_000_000).abs() < rate.units
-}
-
 // The samples that were lost in a step that isn't a gap.
 pub spec fn lost_in(step_ms: Int, rate: Rate) -> Int {
-  whole_periods = step_ms * rate.units / 1_000_000
-  nearest = whole_periods + if step_ms * rate.units % 1_000_000 > 500_000 { 1 } else { 0 }
-  if nearest <= 1 or is_near_period(step_ms, rate) { 0 } else { nearest - 1 }
+  (step, period) = (ticks_in_ms(step_ms, rate), ticks_in_periods(1))
+  nearest = step / period + if 2 * (step % period) > period { 1 } else { 0 }
+  if nearest <= 1 or is_on_time(step_ms, rate) { 0 } else { nearest - 1 }
 }
 
 pub fn count_lost(step_ms: Size, rate: Rate) -> Size {
   claim result == lost_in(step_ms, rate)
 
   // Samples that come on time have lost none.
-  claim if is_near_period(step_ms, rate) { result == 0 }
+  claim if is_on_time(step_ms, rate) { result == 0 }
 
   // Otherwise the samples of a hole, lost or not, span its time to within half a period.
-  claim if result > 0 {
-    -500_000 < step_ms * rate.units - (result + 1) * 1_000_000 <= 500_000
-  }
-
+  spec excess = ticks_in_ms(step_ms, rate) - ticks_in_periods(result + 1)
+  claim if result > 0 { -ticks_in_periods(1) < 2 * excess <= ticks_in_periods(1) }
   claim if result == 0 {
-    step_ms * rate.units <= 1_500_000 or is_near_period(step_ms, rate)
+    2 * excess <= ticks_in_periods(1) or is_on_time(step_ms, rate)
   }
 
-  // This is in millionths of a period, so that nothing is rounded.
-  step = i128(step_ms) * rate.units
-  if step <= 1_500_000 or step - 1_000_000 < rate.units { return 0 }
-  Size((step + 499_999) / 1_000_000 - 1)
+  over = to_ticks(step_ms, rate) - period_ticks
+  if over <= half_period_ticks or over < to_ticks(1, rate) { return 0 }
+  Size((over + half_period_ticks - 1) / period_ticks)
 }
 
 spec fn point_between(before: Int, after: Int, position: Int, lost: Int) -> Int {

@@ -3,8 +3,8 @@ import cli
 import ./bridge { FillCount }
 import ./corrections { CouplingGain }
 import ./lowpass { Length }
+import ./period { Rate, duration_ms, is_late, longest_step_ms, ticks_in_ms, ticks_in_periods }
 import ./pipeline { Settings }
-import ./rate_check { Rate }
 
 // Corrects and filters marine gravity samples, from FILE or standard input.
 // Reads:  time_ms,reading_mgal,heading_deg,speed_knots,latitude_deg,horizontal_m/s2,vertical_m/s2
@@ -33,13 +33,13 @@ pub table BadGap | message: LogLine {
   too_long       | "--max-gap is longer than the filter, which lasts --length / --rate seconds"
 }
 
-// Whether samples that come on time can be this far apart, once their timestamps are rounded.
-// A rate's units are mHz.
-spec fn is_on_time(step_ms: Int, rate: Rate) -> Bool { (step_ms - 1) * rate.units < 1_000_000 }
+spec fn is_longer_than_filter(step_ms: Int, length: Length, rate: Rate) -> Bool {
+  ticks_in_ms(step_ms, rate) > ticks_in_periods(length)
+}
 
 // Whether this step between two samples is a gap that's longer than the filter.
 spec fn outlasts_filter(step_ms: Int, length: Length, rate: Rate) -> Bool {
-  step_ms * rate.units > length * 1_000_000 and not is_on_time(step_ms, rate)
+  is_longer_than_filter(step_ms, length, rate) and is_late(step_ms, rate)
 }
 
 // Returns the longest time between two samples that isn't a gap.
@@ -48,20 +48,20 @@ pub fn gap_limit_ms(length: Length, rate: Rate, asked_ms: Int?) -> Size {
   claim if succeeds { not outlasts_filter(result, length, rate) }
 
   // No setting makes a gap of samples that come on time.
-  claim if succeeds { not is_on_time(result + 1, rate) }
+  claim if succeeds { is_late(result + 1, rate) }
 
   // Without a setting, every gap up to the filter's length is tolerated.
-  claim if asked_ms is none { succeeds and (result + 1) * rate.units > length * 1_000_000 }
+  claim if asked_ms is none { succeeds and is_longer_than_filter(result + 1, length, rate) }
 
   // A setting is used as it's given, and is only refused if it would break the first two rules.
   claim if succeeds and asked_ms is some(ms) { result == ms }
   claim if fails {
-    asked_ms is some(ms) and (outlasts_filter(ms, length, rate) or is_on_time(ms + 1, rate))
+    asked_ms is some(ms) and (outlasts_filter(ms, length, rate) or not is_late(ms + 1, rate))
   }
 
   // A filter of one sample can be up to a millisecond shorter than a step between timestamps.
-  shortest_ms = Int(1_000_000).ceil_div(rate.units)
-  longest_ms = max(length * 1_000_000 / rate.units, shortest_ms)
+  shortest_ms = longest_step_ms(rate)
+  longest_ms = max(duration_ms(length, rate), shortest_ms)
   limit_ms = asked_ms else return longest_ms
   if limit_ms > longest_ms { fail BadGap.too_long }
   if limit_ms < shortest_ms { fail BadGap.too_short }
@@ -75,10 +75,10 @@ pub fn Options.settings(self) -> Settings {
 
   claim if succeeds { result.bridge == @bridge }
   claim if succeeds { not outlasts_filter(result.max_gap_ms, @length, @rate) }
-  claim if succeeds { not is_on_time(result.max_gap_ms + 1, @rate) }
+  claim if succeeds { is_late(result.max_gap_ms + 1, @rate) }
   claim if succeeds and @max_gap is some(gap) { result.max_gap_ms == gap.ms() }
   claim if @max_gap is none {
-    succeeds and (result.max_gap_ms + 1) * @rate.units > @length * 1_000_000
+    succeeds and is_longer_than_filter(result.max_gap_ms + 1, @length, @rate)
   }
 
   max_gap_ms = gap_limit_ms(@length, @rate, @max_gap.map(gap => gap.ms())) catch problem {

@@ -8,7 +8,8 @@ import ./lines { Line, Lines }
 import ./lowpass { Length, end_alike, ends_within, smoothed, smoothed_forgets, smoothed_is_within }
 import ./output { Output }
 import ./parse { is_blank_or_comment, is_skipped, parse_sample }
-import ./rate_check { Rate, RateCheck }
+import ./period { Rate }
+import ./rate_check { RateCheck }
 import ./record { Record, record_text, write_record }
 import ./report {
   Cutoff, Rejection, lapse_text, rejection_text, warning_text, write_lapse, write_rejection,

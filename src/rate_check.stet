@@ -1,8 +1,7 @@
 // Notices when the timestamps are far from the rate that the operator set.
-
-// Timestamps are whole milliseconds and have to rise, so no stream is faster than 1000 Hz.
-pub type Hertz = Decimal(3)
-pub type Rate = Hertz where 0 < it <= 1000
+import ./period {
+  Rate, half_period_ticks, is_on_time, period_ticks, ticks_in_ms, ticks_in_periods, to_ticks,
+}
 
 const row_steps = 10
 
@@ -19,14 +18,14 @@ pub type RateCheck {
   claim @has_warned == any i in 0..@times.size { @ends_bad_row(i) }
   claim @has_warned or @is_counting()
 
-// Whether the step up to sample `i` is at most half the period. A rate's units are mHz.
+// Whether the step up to sample `i` is at most half the period.
 spec fn RateCheck.is_short(self, i: Int) -> Bool {
-  0 < i < @times.size and 2 * (@times[i] - @times[i - 1]) * @rate.units <= 1_000_000
+  0 < i < @times.size and 2 * ticks_in_ms(@times[i] - @times[i - 1], @rate) <= ticks_in_periods(1)
 }
 
 // Whether it's at least twice the period.
 spec fn RateCheck.is_long(self, i: Int) -> Bool {
-  0 < i < @times.size and (@times[i] - @times[i - 1]) * @rate.units >= 2 * 1_000_000
+  0 < i < @times.size and ticks_in_ms(@times[i] - @times[i - 1], @rate) >= ticks_in_periods(2)
 }
 
 // Whether sample `last` ends ten steps that are all short, or ten that are all long.
@@ -60,19 +59,17 @@ pub fn RateCheck.observe(edit self, time_ms: Int) -> Bool {
   claim @times == old @times + [time_ms] and @rate == old @rate
   claim result == @is_warning_due()
 
-  // A sample that's on time, to within the rounding of timestamps, never draws the warning.
-  claim if (old @times).last() is some(previous) {
-    if ((time_ms - previous) * @rate.units - 1_000_000).abs() < @rate.units { not result }
+  // A sample that's on time never draws the warning.
+  claim if (old @times).last() is some(previous) and is_on_time(time_ms - previous, @rate) {
+    not result
   }
 
   @times = proof_only(@times + [time_ms])
   if @has_warned { return false }
   previous = replace(edit @previous_ms, time_ms) else return false
-
-  // This is in millionths of a period, so that nothing is rounded.
-  step = (i128(time_ms) - i128(previous)) * @rate.units
-  @short_steps = if step <= 500_000 { @short_steps + 1 } else { 0 }
-  @long_steps = if step >= 2_000_000 { @long_steps + 1 } else { 0 }
+  step = to_ticks(i128(time_ms) - i128(previous), @rate)
+  @short_steps = if step <= half_period_ticks { @short_steps + 1 } else { 0 }
+  @long_steps = if step >= 2 * period_ticks { @long_steps + 1 } else { 0 }
   @has_warned = @short_steps == row_steps or @long_steps == row_steps
   @has_warned
 }

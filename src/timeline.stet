@@ -1,8 +1,8 @@
 // Decides from the timestamps alone which samples are accepted, which holes are filled, and which
 // outputs are valid.
-import ./bridge { FillCount, count_lost, is_near_period, lost_in }
+import ./bridge { FillCount, count_lost, lost_in }
 import ./lowpass { Length }
-import ./rate_check { Rate }
+import ./period { Rate, is_on_time }
 
 pub type Flag = invalid | suspect | valid
 
@@ -39,7 +39,7 @@ fn StepRules.find_lapse(self, start_ms: Int, end_ms: Int) -> Lapse? {
   claim @describes(result, start_ms, end_ms)
 
   // A sample that's on time never ends a hole.
-  claim if is_near_period(end_ms - start_ms, @rate) and result is some(lapse) { lapse.kind is :gap }
+  claim if is_on_time(end_ms - start_ms, @rate) and result is some(lapse) { lapse.kind is :gap }
 
   step_ms = i128(end_ms) - i128(start_ms)
   if step_ms > @max_gap_ms { return Lapse { start_ms, kind: :gap } }

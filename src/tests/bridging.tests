@@ -4,8 +4,8 @@ import ../bridge { FillCount }
 import ../counts { Counts }
 import ../lowpass { LowPass }
 import ../main { with_tool }
+import ../period { Rate }
 import ../pipeline { Settings }
-import ../rate_check { Rate }
 import ./helpers { Filler, Run, run, survey, swell }
 
 test "a lost sample is made up for the filter, and gets no record" with scenarios {
