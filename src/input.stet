@@ -27,7 +27,12 @@ pub fn Input.open(path: Path?) -> Input {
 fn Source.open(path: Path) -> Source {
   file = io.open(path)
   if file.stat().kind is not :char_device { return :file(file, 0) }
-  match Exec.from_file(file.handle, 0) {
+
+  // A terminal has to be read as a stream, and for want of std/serial, `Exec` makes one from the
+  // open file. No program is run. Stet calls direct use of `Exec` experimental, so after an upgrade
+  // run test/port.py, which covers this call and `Exec.modes` below.
+  bytes_read_so_far = 0
+  match Exec.from_file(file.handle, bytes_read_so_far) {
     :ok(stream) => {
       var buffer = List<u8>()
       buffer.reserve(terminal_bytes)
@@ -75,57 +80,60 @@ pub fn Input.read(edit self, edit into: [u8]) -> Int {
 }
 
 fn Source.read(edit self, edit into: [u8]) -> Int {
-  match edit self {
-    :standard => read_standard_input(edit into)
-    :file(file, offset) => {
-      count = read_file(file, offset, edit into)
-      offset += count
-      count
-    }
+  answer = match edit self {
+    :standard => Stdin.read_into(edit into)
+    :file(file, offset) => read_file(file, edit offset, edit into)
     :terminal(terminal) => terminal.read(edit into)
   }
-}
 
-fn read_standard_input(edit into: [u8]) -> Int {
-  reason: FsError = match Stdin.read_into(edit into) {
-    :ok(count) => return count
-    :closed => return 0
-    :failed(reason) => reason
-    :canceled => :canceled
-    :timed_out => :busy
-    :malformed => :other
+  match answer {
+    :ok(count) => count
+    :closed => 0
+    :failed(reason) => fail @error(reason)
+    :canceled => fail @error(:canceled)
+    :timed_out => fail @error(:busy)
+    :malformed => fail @error(:other)
   }
-
-  fail io.Error { path: "standard input", reason }
 }
 
-fn read_file(file: io.File, offset: Size, edit into: [u8]) -> Int {
-  reason: FsError = match Disk.read_at_yielding(file.handle, offset, edit into) {
-    :ok(count) => return count
-    :failed(reason) => reason
-    :canceled => :canceled
-    :timed_out => :busy
-    :malformed => :other
+fn Source.error(self, reason: FsError) -> io.Error {
+  match self {
+    :standard => io.Error { path: "standard input", reason }
+    :file(file, _) => file.error(reason)
+    :terminal(terminal) => terminal.file.error(reason)
   }
-
-  fail file.error(reason)
 }
 
-fn NamedTerminal.read(edit self, edit into: [u8]) -> Int {
+// Each port has a type of its own for its answers. The other two sources pass theirs on in standard
+// input's, so that `Source.read` alone decides what they mean.
+type Answer = Stdin.read_into
+
+fn read_file(file: io.File, edit offset: Size, edit into: [u8]) -> Answer {
+  match Disk.read_at_yielding(file.handle, offset, edit into) {
+    :ok(0) => :closed
+    :ok(count) => {
+      offset += count
+      :ok(count)
+    }
+    :failed(reason) => :failed(reason)
+    :canceled => :canceled
+    :timed_out => :timed_out
+    :malformed => :malformed
+  }
+}
+
+fn NamedTerminal.read(edit self, edit into: [u8]) -> Answer {
   @buffer.clear()
-  reason: FsError = match Net.read(@stream, edit @buffer, min(into.size, terminal_bytes)) {
+  match Net.read(@stream, edit @buffer, min(into.size, terminal_bytes)) {
     :ok(count) => {
       into[..count].copy_from(@buffer)
-      return count
+      :ok(count)
     }
 
     // Both Ctrl-D and a hang-up close the stream, but after a hang-up the terminal doesn't answer.
-    :closed if Exec.modes(@stream) is :ok(_) => return 0
-    :closed => :other
+    :closed => if Exec.modes(@stream) is :ok(_) { :closed } else { :failed(:other) }
     :canceled => :canceled
-    :timed_out => :busy
-    :malformed => :other
+    :timed_out => :timed_out
+    :malformed => :malformed
   }
-
-  fail @file.error(reason)
 }

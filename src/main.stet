@@ -51,7 +51,8 @@ fn flush(edit pipeline: Pipeline) {
   }
 }
 
-// The lines that a stream holds. A line only has a text if its newline has arrived.
+// The lines that a stream holds. A line only has a text if its newline has arrived, and it's under
+// 64 KiB. That limit is spelled out on purpose, so that a slip in `input_bytes` fails the proof.
 spec fn lines_in(stream: [u8]) -> [List<u8>?] {
   parts = stream.parts('\n')
   whole = parts[..parts.size - 1].map(line => text_of(line, 65_536))

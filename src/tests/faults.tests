@@ -1,5 +1,6 @@
 // How a run ends, or goes on, after a signal or a failed read or write.
-import system { Disk, FakeDisk, FakeLog, FakeStdin, FakeStdout }
+import io
+import system { Disk, FakeDisk, FakeLog, FakeStdin, FakeStdout, FsError }
 import unix { FakeStderr, SignalKind, Stderr }
 import server/scenarios { becomes_true, start_command }
 import ../counts { Counts }
@@ -97,13 +98,28 @@ test "a read error at any byte keeps the whole lines, and rejects the line that 
 test "a read that fails or times out is never taken for the end of a file"
     with Fs, Disk, FileInfo, FileControl = FakeDisk.new(), Log = FakeLog.new() {
   Fs.files["line.csv"] = copy survey_line.bytes
-  Disk.read_at_yielding.answer_next(each(:failed(:other), :timed_out, :malformed))
+  (answer, reason) = each(
+    (Disk.read_at_yielding.failed(:other), FsError.other),
+    (:failed(:denied), :denied),
+    (:timed_out, :busy),
+    (:malformed, :other),
+  )
+
+  Disk.read_at_yielding.answer_next(answer)
   expect run_on("line.csv") == (2, Counts {})
-  expect Log.lines.size == 1 and Log.lines[0].contains("line.csv")
+  expect Log.lines == ["gravfilter: {io.Error { path: "line.csv", reason }}"]
 }
 
 test "a read that fails or times out is never taken for the end of standard input"
     with Log = FakeLog.new() {
-  Stdin.read_into.answer_next(each(:failed(:other), :timed_out, :malformed))
+  (answer, reason) = each(
+    (Stdin.read_into.failed(:other), FsError.other),
+    (:failed(:denied), :denied),
+    (:timed_out, :busy),
+    (:malformed, :other),
+  )
+
+  Stdin.read_into.answer_next(answer)
   expect run_on(none) == (2, Counts {})
+  expect Log.lines == ["gravfilter: {io.Error { path: "standard input", reason }}"]
 }
