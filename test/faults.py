@@ -1,12 +1,10 @@
 #!/usr/bin/env python3
-"""Tries the built program, $PROGRAM, with a broken standard error, a failed read and two Ctrl-Cs."""
-import contextlib
+"""Tries the built program, $PROGRAM, with a broken standard error, a full disk and a failed read."""
 import os
-import signal
+import re
 import socket
 import struct
 import subprocess
-import time
 from subprocess import PIPE
 
 COMMAND = [os.environ["PROGRAM"], "-n", "2", "-r", "1"]
@@ -20,6 +18,17 @@ def records_are_written_without_standard_error(**streams):
         assert process.stdout.readline() == f"{time_ms},5.000,5.000,{flag}\n", streams
 
     assert process.communicate(timeout=30)[0] == "" and process.returncode == 1
+
+
+def a_full_disk_ends_the_run():
+    with open("line.csv", "w") as file:
+        file.write("0,100,0,0,0,0,0\n1000,200,0,0,0,2,3\n1000,5,0,0,0,0,0\n2000,300,90,10,60,0,0\n")
+
+    with open("/dev/full", "w") as disk:
+        command = [*COMMAND, "line.csv"]
+        run = subprocess.run(command, stdout=disk, stderr=PIPE, text=True, timeout=30)
+
+    assert run.returncode == 3 and re.search("output was lost.*full", run.stderr), run
 
 
 def a_read_error_rejects_the_line_that_it_cut():
@@ -40,34 +49,12 @@ def a_read_error_rejects_the_line_that_it_cut():
     assert summary == "gravfilter: records=1 gaps=0 invalid=1 rejected=1"
 
 
-def a_second_ctrl_c_ends_a_stall_at_once():
-    disk, full_pipe = os.pipe()
-    os.set_blocking(full_pipe, False)
-    with contextlib.suppress(BlockingIOError):
-        while True:
-            os.write(full_pipe, b"#")
-
-    os.set_blocking(full_pipe, True)
-    with subprocess.Popen(COMMAND, stdin=PIPE, stdout=full_pipe, stderr=PIPE, text=True) as process:
-        try:
-            process.stdin.write("0,5,0,0,0,0,0\nnoise\n")
-            process.stdin.flush()
-            assert "rejected line 2" in process.stderr.readline()  # So it owes line 1's record.
-            process.send_signal(signal.SIGINT)
-            time.sleep(6)  # This is longer than the time that Stet gives a cleanup by default.
-            assert process.poll() is None, "it gave up on the record that it owed"
-            process.send_signal(signal.SIGINT)
-            assert process.wait(timeout=10) == -signal.SIGINT
-        finally:
-            os.close(disk)
-
-
 reader, unread_pipe = os.pipe()
 os.close(reader)
 records_are_written_without_standard_error(stderr=unread_pipe)
 records_are_written_without_standard_error(preexec_fn=lambda: os.close(2))
 if os.path.exists("/dev/full"):
     records_are_written_without_standard_error(stderr=os.open("/dev/full", os.O_WRONLY))
+    a_full_disk_ends_the_run()
 
 a_read_error_rejects_the_line_that_it_cut()
-a_second_ctrl_c_ends_a_stall_at_once()

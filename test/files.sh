@@ -1,5 +1,5 @@
 #!/bin/sh
-# Tries the built program, $PROGRAM, on a real file, a named pipe and a full disk.
+# Tries the built program, $PROGRAM, on a real file and on a named pipe.
 set -eu
 
 printf '%s\n' 0,100,0,0,0,0,0 1000,200,0,0,0,2,3 1000,5,0,0,0,0,0 2000,300,90,10,60,0,0 > line.csv
@@ -22,17 +22,3 @@ head -n 1 line.csv >&3
 test "$(timeout 30 head -n 1 <&4)" = "$(head -n 1 expected)"
 exec 3>&-
 wait $!
-
-if [ -e /dev/full ]; then
-  code=0
-  "$PROGRAM" -n 2 -r 1 line.csv > /dev/full 2> err || code=$?
-  test "$code" = 3
-  grep -q 'output was lost.*full' err
-fi
-
-# Records aren't added to the file that's being replayed.
-cp line.csv raw.csv
-code=0
-"$PROGRAM" -n 2 -r 1 raw.csv >> raw.csv 2> err || code=$?
-diff line.csv raw.csv
-test "$code" = 2

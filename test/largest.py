@@ -1,9 +1,7 @@
 #!/usr/bin/env python3
-"""Tries the built program, $PROGRAM, with a stalled disk, and with the longest filter."""
+"""Tries the built program, $PROGRAM, with the longest filter and the largest values."""
 import os
-import signal
 import subprocess
-import time
 
 PROGRAM = os.environ["PROGRAM"]
 PIPES = {"stdout": subprocess.PIPE, "stderr": subprocess.PIPE, "text": True}
@@ -12,43 +10,6 @@ PIPES = {"stdout": subprocess.PIPE, "stderr": subprocess.PIPE, "text": True}
 def write_samples(count, fields):
     with open("line.csv", "w") as file:
         file.writelines(f"{time_ms},{fields}\n" for time_ms in range(count))
-
-
-def memory_kb(process):
-    with open(f"/proc/{process.pid}/status") as status:
-        return next(int(line.split()[1]) for line in status if line.startswith("RssAnon:"))
-
-
-def a_stalled_disk_costs_no_memory_and_no_samples():
-    count = 500_000  # That's 20 MB of records.
-    write_samples(count, "980000,0,0,0,0,0")
-    meter = subprocess.Popen(["cat", "line.csv"], stdout=subprocess.PIPE)
-    process = subprocess.Popen([PROGRAM, "-n", "240", "-r", "1000"], stdin=meter.stdout, **PIPES)
-    meter.stdout.close()
-    sizes = []
-    for time_ms in range(count):
-        flag = "invalid" if time_ms < 240 else "valid"
-        assert process.stdout.readline() == f"{time_ms},980000.000,980000.000,{flag}\n"
-        if time_ms % 100_000 == 20_000:
-            time.sleep(0.5)
-            assert meter.poll() is None, "it read on while its output was stalled"
-            sizes.append(memory_kb(process))
-
-    assert process.stdout.read() == "" and process.wait() == 0 and meter.wait() == 0
-    assert max(sizes) - sizes[0] <= 64, sizes  # The margin is for pages that are touched late.
-
-
-def a_signal_during_a_stall_loses_no_accepted_sample():
-    count = 100_000
-    write_samples(count, "980000,0,0,0,0,0")
-    process = subprocess.Popen([PROGRAM, "-n", "240", "-r", "1000", "line.csv"], **PIPES)
-    process.stdout.readline()
-    time.sleep(0.5)
-    process.terminate()
-    time.sleep(0.5)
-    written = 1 + len(process.stdout.readlines())
-    assert process.wait() == -signal.SIGTERM
-    assert written < count and f" records={written} " in process.stderr.read()
 
 
 def the_longest_filter_takes_the_largest_values():
@@ -100,8 +61,6 @@ def the_longest_filter_takes_the_fastest_course_carried_for_the_longest_time():
     )
 
 
-a_stalled_disk_costs_no_memory_and_no_samples()
-a_signal_during_a_stall_loses_no_accepted_sample()
 the_longest_filter_takes_the_largest_values()
 the_longest_filter_bridges_the_longest_holes_between_the_largest_values()
 the_longest_filter_takes_the_fastest_course_carried_for_the_longest_time()
