@@ -2,11 +2,12 @@
 """Tries the built program, $PROGRAM, on a serial port, which a pseudo-terminal stands in for.
 
 However the port is set, and however it's given, a pause never ends the run, the settings are left
-alone, and a real end is noticed.
+alone, and a real end is noticed. Some settings hold samples back, as README.md warns.
 """
 import itertools
 import os
 import pty
+import select
 import signal
 import subprocess
 import termios
@@ -110,6 +111,28 @@ def check(setting, way, end):
         os.close(port)
 
 
+def check_holding(setting, way, is_held):
+    """Sends a sample's newline by itself, which is the least that a read can wait for."""
+    meter, port = open_port(setting)
+    with meter, open(port), start(port, way) as process:
+
+        def has_record(seconds):
+            return bool(select.select([process.stdout], [], [], seconds)[0])
+
+        try:
+            send(meter, "0,5,0,0,0,0,0")
+            time.sleep(PAUSE)
+            send(meter, "\n")
+            if is_held:
+                assert not has_record(2 * PAUSE), (setting, way)
+                send(meter, "#" * 100 + "\n")
+
+            assert has_record(30), (setting, way)
+            assert process.stdout.readline() == "0,5.000,5.000,invalid\n"
+        finally:
+            process.kill()
+
+
 # Ctrl-D only ends the input of a port that's read by lines.
 CASES = [
     (setting, way, end)
@@ -121,3 +144,8 @@ with ThreadPoolExecutor(20) as pool:
 
 failures = [f"{case}: {run.exception()!r}" for case, run in runs.items() if run.exception()]
 assert not failures, "\n".join([f"{len(failures)} of {len(CASES)} failed", *failures])
+
+for way in ("standard input", "its name"):
+    check_holding((100, 0), way, is_held=True)
+    for setting in ("lines", (1, 0), (0, 0)):
+        check_holding(setting, way, is_held=False)
