@@ -1,5 +1,5 @@
 #!/usr/bin/env python3
-"""Tries the built program, $PROGRAM, with a broken standard error, a full disk and a failed read."""
+"""Tries the built program, $PROGRAM, with a broken standard error, a full disk and a bad read."""
 import os
 import re
 import socket
